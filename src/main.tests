@@ -1,0 +1,99 @@
+// These tests run the real main on a simulated network, disk and clock.
+import tasks
+import server/scenarios { checkpoint, power_loss, send_sigterm, start, write_bytes }
+
+with scenarios
+
+fn with_server(scenario: fn()) {
+  scenarios.run(main, settings: ["--listen", "127.0.0.1:8090"], scenario)
+}
+
+// Sends a request on the named connection, which stays open, and returns the reply.
+fn send(request: Str, on: Str = "planner") -> Text {
+  write_bytes(on, "{request}\n", 10s).bytes().utf8_lossy().trim_end()
+}
+
+// Adds a well, and returns its handle.
+fn add(header: Str, rows: Str) -> Text {
+  reply = send("ADD {header}\n{rows}\nEND")
+  reply.strip_prefix("OK ") else panic("the well was refused: {reply}")
+}
+
+// ## Uploads
+
+test "a bad survey is refused with the offending row, and the connection carries on" {
+  with_server(() => {
+    for (rows, reason) in [
+      ("0 0 0\n100 1 0\n100 2 0\n", "depth_not_increasing row=3"),
+      ("100 0 0\n99.999 0 0\n50 0 0\n", "depth_not_increasing row=2"),
+      ("0 0 0\n0 0 0\n", "depth_not_increasing row=2"),
+      ("100 90 0\n200 90 180\n", "direction_reverses row=2"),
+      ("100 180 0\n", "direction_reverses row=1"),
+      ("-1 0 0\n", "bad_row row=1 field=depth"),
+      ("1 0 0\n20000.001 0 0\n", "bad_row row=2 field=depth"),
+      ("1 180.001 0\n", "bad_row row=1 field=inclination"),
+      ("1 0 nan\n", "bad_row row=1 field=azimuth"),
+      ("1 0 0\n2 0\n", "bad_row row=2 field=columns"),
+      ("0 0 0\n", "no_depth"),
+      ("", "no_depth"),
+    ] {
+      expect send("ADD a drilled 0 0 0 0 0\n{rows}END") == "ERR {reason}"
+    }
+
+    _ = add("a drilled 0 0 0 0 0", "100 0 0\n100.001 0 0")
+  })
+}
+
+test "a bad header gets one reply, and its rows aren't taken for commands" {
+  with_server(() => {
+    for (header, reason) in [
+      ("a dry 0 0 0 0 0", "bad_value field=kind"),
+      ("å drilled 0 0 0 0 0", "bad_value field=name"),
+      ("a drilled 0 100000001 0 0 0", "bad_value field=east"),
+      ("a drilled 0 0 0 -1 0", "bad_value field=radius"),
+      ("a drilled 0 0 0 0 -0.001", "bad_value field=growth"),
+      ("a drilled", "usage ADD name drilled|planned north east down radius growth"),
+    ] {
+      expect send("ADD {header}\n100 0 0\nEND") == "ERR {reason}"
+    }
+  })
+}
+
+test "when clients upload the same name at once, only one gets a handle" {
+  with_server(() => {
+    upload = "ADD a drilled 0 0 0 0 0\n100 0 0\nEND"
+    replies = simulate(only: [], () => tasks.map_index(3, i => send(upload, on: "client-{i}")))
+    expect replies.count(reply => reply.starts_with("OK ")) == 1
+    expect replies.count(reply => reply == "ERR name_taken") == 2
+  })
+}
+
+test "a well survives a power failure" {
+  with_server(() => {
+    _ = add("a drilled 0 0 0 0 0", "100 0 0")
+    power_loss()
+    start([])
+    expect send("ADD a planned 0 0 0 0 0\n5 0 0\nEND", on: "later") == "ERR name_taken"
+  })
+}
+
+// ## Connections
+
+test "a line that isn't a command closes the connection" {
+  with_server(() => {
+    reply = write_bytes("stranger", "HELLO\nADD a drilled 0 0 0 0 0\n1 0 0\nEND\n", 1s)
+    expect reply.bytes() == "ERR unknown_command\n"
+    expect reply.is_closed()
+    expect send("x".repeat(300)) == "ERR line_too_long"
+  })
+}
+
+test "a shutdown doesn't wait for an idle client" {
+  with_server(() => {
+    _ = add("a drilled 0 0 0 0 0", "100 0 0")
+    since = checkpoint()
+    send_sigterm()
+    expect since.exit_codes() == [0]
+    expect checkpoint().at - since.at < 1000
+  })
+}

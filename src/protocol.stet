@@ -1,0 +1,68 @@
+// Parses requests. Every number's range is checked here.
+import ./refusal { Refusal }
+import ./state { Kind }
+import ./survey { Row, Survey, Wellhead }
+import ./uncertainty { Amount, Uncertainty }
+import ./units { Azimuth, Depth, GridCoordinate, Inclination }
+
+const max_name_size = 64
+const upload_form = "name drilled|planned north east down radius growth"
+
+pub data Upload { name: Text, kind: Kind, survey: Frozen<Survey> }
+
+pub type Request = | add(Upload)
+
+// Whether rows and an END follow this line. They do even if the rest of the line is wrong.
+pub fn has_rows(line: Str) -> Bool { line.words().first() is some("ADD") }
+
+pub fn parse(line: Str, rows: [Text]) -> Request fails Refusal {
+  words = line.words().list()
+  match words {
+    ["ADD", _, _, _, _, _, _, _] => :add(parse_upload(words[1..], rows))
+    ["ADD", ..] => fail Refusal.usage("ADD {upload_form}")
+    else => fail Refusal.unknown_command
+  }
+}
+
+fn parse_upload(words: [Str], rows: [Text]) -> Upload {
+  [name, kind_name, north, east, down, radius, growth] = words else panic("an upload has 7 words")
+  if not is_name(name) { fail Refusal.bad_value("name") }
+  kind = Kind.from_name(kind_name) else fail Refusal.bad_value("kind")
+  wellhead = Wellhead {
+    north: parse_coordinate(north) else fail Refusal.bad_value("north"),
+    east: parse_coordinate(east) else fail Refusal.bad_value("east"),
+    down: parse_coordinate(down) else fail Refusal.bad_value("down"),
+  }
+
+  uncertainty = Uncertainty {
+    at_wellhead: parse_amount(radius) else fail Refusal.bad_value("radius"),
+    per_kilometer: parse_amount(growth) else fail Refusal.bad_value("growth"),
+  }
+
+  parsed = parse_rows(rows)
+  survey = Survey(wellhead, uncertainty, parsed) catch flaw { fail Refusal.flawed(flaw) }
+  Upload { name, kind, survey: Frozen.of(survey) }
+}
+
+fn is_name(word: Str) -> Bool {
+  word.size <= max_name_size and word.bytes.all(byte => byte is '!'..='~')
+}
+
+fn parse_coordinate(word: Str) -> GridCoordinate? { GridCoordinate.of(try units.parse(word)) }
+fn parse_amount(word: Str) -> Amount? { Amount.of(try units.parse(word)) }
+fn parse_depth(word: Str) -> Depth? { Depth.of(try units.parse(word)) }
+fn parse_inclination(word: Str) -> Inclination? { Inclination.of(try units.parse(word)) }
+fn parse_azimuth(word: Str) -> Azimuth? { Azimuth.of(try units.parse(word)) }
+
+fn parse_rows(lines: [Text]) -> List<Row> {
+  List.filled_by(lines.size, i => parse_row(i + 1, lines[i]))
+}
+
+fn parse_row(row: Int, line: Str) -> Row {
+  [depth, inclination, azimuth] = line.words().list() else fail Refusal.bad_row(row, "columns")
+  Row {
+    depth: parse_depth(depth) else fail Refusal.bad_row(row, "depth"),
+    inclination: parse_inclination(inclination) else fail Refusal.bad_row(row, "inclination"),
+    azimuth: parse_azimuth(azimuth) else fail Refusal.bad_row(row, "azimuth"),
+  }
+}

@@ -1,0 +1,36 @@
+// The saved wells.
+import server/saved_state
+import server/store
+import ./refusal { Refusal }
+import ./survey { Survey }
+
+const max_wells = 10_000
+
+// A drilled well is a neighbor of every other well. A planned one is nobody's neighbor.
+pub type Kind = drilled | planned
+
+pub data Well { name: Text, kind: Kind, survey: Frozen<Survey> }
+
+data WellIndexes { name: store.Index<Text> }
+
+WellIndexes is store.Indexes<Text, Well> {
+  fn add_keys(edit self, _handle: Text, well: Well) { @name.add_unique(well.name) }
+}
+
+pub type State {
+  wells: store.Table<Text, Well, store.InMemory, WellIndexes> = store.Table(max_rows: max_wells),
+}
+
+pub State is store.Tables
+
+pub const database = saved_state.Database<State>.new()
+
+pub State is saved_state.Stored {
+  fn rules(_before: State, _after: State, edit _tx: saved_state.Tx) {}
+}
+
+pub fn State.add(edit self, handle: Str, well: Well) fails Refusal {
+  if @wells.has_conflict(handle, well) { fail Refusal.name_taken }
+  if @wells.size() >= max_wells { fail Refusal.too_many_wells }
+  @wells.insert(handle, well)
+}

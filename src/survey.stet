@@ -1,0 +1,83 @@
+// A survey: where a well starts, and its direction at each measured depth.
+import bytes { Bytes }
+import vectors { Vec3, vec3 }
+import ./uncertainty { Uncertainty }
+import ./units { Azimuth, Depth, GridCoordinate, Inclination, degree }
+
+pub const max_rows = 10_000
+
+// No one arc joins two opposite directions, and near them a tiny error swings it far to one side.
+const max_turn = 179 * degree
+
+pub data Wellhead { north: GridCoordinate, east: GridCoordinate, down: GridCoordinate }
+pub data Row { depth: Depth, inclination: Inclination, azimuth: Azimuth }
+
+pub type Survey {
+  pub readonly wellhead: Wellhead,
+  pub readonly uncertainty: Uncertainty,
+  pub readonly rows: List<Row>,
+}
+  // Every survey's depths strictly increase, and it goes below its wellhead.
+  claim every i in 1..@rows.size { @rows[i - 1].depth < @rows[i].depth }
+  claim 0 < @rows.size <= max_rows and @rows[@rows.size - 1].depth > 0
+
+pub Survey is Bytes
+
+// Rows are numbered from 1.
+pub type Flaw = depth_order(row: Int) | reversal(row: Int) | no_depth | too_many_rows
+
+pub fn Survey.new(wellhead: Wellhead, uncertainty: Uncertainty, rows: [Row]) -> Survey fails Flaw {
+  claim if succeeds {
+    result.rows == rows and result.wellhead == wellhead and result.uncertainty == uncertainty
+  }
+
+  // Depths that don't increase are refused with the first offending row, and no others are.
+  claim every i in 1..rows.size {
+    if is_first_out_of_order(rows, i) { fails :depth_order(row) and row == i + 1 }
+  }
+
+  claim if fails :depth_order(row) { is_first_out_of_order(rows, row - 1) }
+
+  for i in 1..rows.size {
+    if rows[i].depth <= rows[i - 1].depth { fail Flaw.depth_order(i + 1) }
+  }
+
+  if rows.size > max_rows { fail Flaw.too_many_rows }
+  if rows.is_empty() or rows[rows.size - 1].depth == 0 { fail Flaw.no_depth }
+  if find_reversal(rows) is some(i) { fail Flaw.reversal(i + 1) }
+  Survey { wellhead, uncertainty, rows }
+}
+
+spec fn is_first_out_of_order(rows: [Row], at: Int) -> Bool {
+  1 <= at < rows.size
+    and rows[at].depth <= rows[at - 1].depth
+    and every i in 1..at { rows[i - 1].depth < rows[i].depth }
+}
+
+fn find_reversal(rows: [Row]) -> Size? {
+  for i, row in rows {
+    if row.depth > 0 and turn_between(row_above(rows, i), row) > radians(max_turn) { return i }
+  }
+
+  none
+}
+
+// A well leaves its wellhead straight down, unless a row at depth 0 says otherwise.
+pub fn row_above(rows: [Row], index: Size) -> Row {
+  if index == 0 { Row { depth: 0, inclination: 0, azimuth: 0 } } else { rows[index - 1] }
+}
+
+// A unit vector, whose x is north, y is east and z is down.
+pub fn Row.direction(self) -> Vec3<F64> {
+  inclination = radians(@inclination)
+  azimuth = radians(@azimuth)
+  vec3(inclination.sin() * azimuth.cos(), inclination.sin() * azimuth.sin(), inclination.cos())
+}
+
+// The dogleg, in radians. Unlike the arc cosine of a dot product, this is accurate for small turns.
+pub fn turn_between(upper: Row, lower: Row) -> F64 {
+  (from, to) = (upper.direction(), lower.direction())
+  2.0 * (to - from).length().atan2((to + from).length())
+}
+
+fn radians(angle: Int) -> F64 { (F64(angle) / F64(degree)).to_radians() }

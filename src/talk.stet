@@ -1,0 +1,72 @@
+// Handles one connection: it reads each request, carries it out, and sends the reply.
+import error
+import net
+import server/listener { Connection, EndReason }
+import ./edits
+import ./protocol { Request }
+import ./refusal { Refusal }
+import ./survey
+
+const max_line_size = 256
+
+pub const options: listener.Options = listener.Options {
+  idle_timeout: 5m,
+  request_read_timeout: 60s,
+  shutdown_timeout: 4s,
+  files_per_connection: 0,
+  memory_per_connection: 4 << 20,
+}
+
+pub fn handle_connection(edit connection: Connection) {
+  loop {
+    connection.mark_idle()  // A shutdown doesn't wait for a connection that is between requests.
+    line = read_line(edit connection)
+    rows = if protocol.has_rows(line) { read_rows(edit connection) } else { [] }
+    respond(edit connection, protocol.parse(line, rows)) catch e {
+      match e {
+        Refusal(refusal) => {
+          connection.send(refusal.reply())
+
+          // The client may be speaking another protocol, so its later lines mustn't be run.
+          if refusal is :unknown_command { return }
+        }
+        error.Error(failure) => {
+          Log.line("can't save a change: {failure}")
+          connection.send(
+            if failure.had_no_effect() { "ERR not_saved\n" } else { "ERR maybe_saved\n" }
+          )
+        }
+        EndReason(reason) => fail reason
+      }
+    }
+  }
+}
+
+fn read_line(edit connection: Connection) -> Text {
+  connection.read_line(max_line_size).utf8_lossy()
+}
+
+fn read_rows(edit connection: Connection) -> List<Text> {
+  var rows = List<Text>()
+  loop {
+    line = read_line(edit connection)
+    if line.trim() == "END" { return rows }
+
+    // One row over the limit is enough to have the survey refused, so the rest needn't be kept.
+    if rows.size <= survey.max_rows { rows.push(line) }
+  }
+}
+
+fn respond(edit connection: Connection, request: Request) {
+  match request {
+    :add(upload) => connection.send("OK {edits.add(upload)}\n")
+  }
+}
+
+pub fn send_goodbye(socket: net.Conn, reason: EndReason) {
+  match reason {
+    :full => _ = Net.write(socket, "ERR busy\n")
+    :too_long => _ = Net.write(socket, "ERR line_too_long\n")
+    :draining | :idle | :stopped(_) | :closed | :aborted => {}
+  }
+}
