@@ -6,13 +6,24 @@ import ./refusal { Refusal }
 import ./state { database, State, Well }
 
 // Returns the new well's handle.
-pub fn add(upload: Upload) -> Text {
-  well = Well { name: upload.name, kind: upload.kind, survey: upload.survey }
+pub fn add_well(upload: Upload) -> Text {
+  well = well_from(upload)
   change((state, tx) => {
     handle = tx.new_id()
     state.add(handle, well)
     handle
   })
+}
+
+pub fn replace_well(handle: Str, upload: Upload) {
+  well = well_from(upload)
+  change((state, _) => state.replace(handle, well))
+}
+
+pub fn remove_well(handle: Str) { change((state, _) => state.remove(handle)) }
+
+fn well_from(upload: Upload) -> Well {
+  Well { name: upload.name, kind: upload.kind, survey: upload.survey }
 }
 
 type Outcome<T: Copy + Owned> = saved(T) | refused(Refusal)

@@ -77,6 +77,37 @@ test "a well survives a power failure" {
   })
 }
 
+test "whatever fails, a well that got a handle is kept, and one that wasn't saved isn't" {
+  with_server(() => {
+    reply = simulate(() => send("ADD a drilled 0 0 0 0 0\n100 0 0\nEND"))
+    listing = send("LIST", on: "later")
+    if reply.strip_prefix("OK ") is some(handle) {
+      expect listing == "OK 1\n{handle} a drilled 100.000"
+    } else if reply == "ERR not_saved" {
+      expect listing == "OK 0"
+    } else {
+      expect listing == "OK 0" or listing.ends_with(" a drilled 100.000")
+    }
+  })
+}
+
+test "wells can be listed, replaced and removed" {
+  with_server(() => {
+    a = add("a planned 0 0 0 0 0", "100 0 0")
+    b = add("b drilled 0 0 0 0 0", "200 0 0")
+    expect send("LIST") == "OK 2\n{a} a planned 100.000\n{b} b drilled 200.000"
+
+    expect send("REPLACE {a} b drilled 0 0 0 0 0\n90 0 0\nEND") == "ERR name_taken"
+    expect send("REPLACE {a} a drilled 0 0 0 0 0\n90 0 0\nEND") == "OK"
+    expect send("REPLACE {a} a drilled 0 0 0 0 0\n9 0 0\n8 0 0\nEND")
+      == "ERR depth_not_increasing row=2"
+    expect send("REMOVE {b}") == "OK"
+    expect send("REMOVE {b}") == "ERR unknown_handle"
+    expect send("REPLACE {b} b drilled 0 0 0 0 0\n90 0 0\nEND") == "ERR unknown_handle"
+    expect send("LIST") == "OK 1\n{a} a drilled 90.000"
+  })
+}
+
 // ## Connections
 
 test "a line that isn't a command closes the connection" {

@@ -10,16 +10,22 @@ const upload_form = "name drilled|planned north east down radius growth"
 
 pub data Upload { name: Text, kind: Kind, survey: Frozen<Survey> }
 
-pub type Request = | add(Upload)
+pub type Request = add(Upload) | replace(handle: Text, upload: Upload) | remove(handle: Text) | list
 
 // Whether rows and an END follow this line. They do even if the rest of the line is wrong.
-pub fn has_rows(line: Str) -> Bool { line.words().first() is some("ADD") }
+pub fn has_rows(line: Str) -> Bool { line.words().first() is some("ADD" | "REPLACE") }
 
 pub fn parse(line: Str, rows: [Text]) -> Request fails Refusal {
   words = line.words().list()
   match words {
     ["ADD", _, _, _, _, _, _, _] => :add(parse_upload(words[1..], rows))
     ["ADD", ..] => fail Refusal.usage("ADD {upload_form}")
+    ["REPLACE", handle, _, _, _, _, _, _, _] => :replace(handle, parse_upload(words[2..], rows))
+    ["REPLACE", ..] => fail Refusal.usage("REPLACE handle {upload_form}")
+    ["REMOVE", handle] => :remove(handle)
+    ["REMOVE", ..] => fail Refusal.usage("REMOVE handle")
+    ["LIST"] => :list
+    ["LIST", ..] => fail Refusal.usage("LIST")
     else => fail Refusal.unknown_command
   }
 }

@@ -29,8 +29,26 @@ pub State is saved_state.Stored {
   fn rules(_before: State, _after: State, edit _tx: saved_state.Tx) {}
 }
 
+pub fn State.well(self, handle: Str) -> Well fails Refusal {
+  @wells.get(handle) else fail Refusal.unknown_handle
+}
+
+// Returns each well with its handle, oldest first.
+pub fn State.all_wells(self) -> List<(Text, Well)> { @wells.all().to_list() }
+
 pub fn State.add(edit self, handle: Str, well: Well) fails Refusal {
   if @wells.has_conflict(handle, well) { fail Refusal.name_taken }
   if @wells.size() >= max_wells { fail Refusal.too_many_wells }
   @wells.insert(handle, well)
+}
+
+pub fn State.replace(edit self, handle: Str, well: Well) fails Refusal {
+  if not @wells.has(handle) { fail Refusal.unknown_handle }
+  if @wells.has_conflict(handle, well) { fail Refusal.name_taken }
+  @wells.put(handle, well)
+}
+
+pub fn State.remove(edit self, handle: Str) fails Refusal {
+  if not @wells.has(handle) { fail Refusal.unknown_handle }
+  @wells.remove(handle)
 }

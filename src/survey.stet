@@ -48,6 +48,8 @@ pub fn Survey.new(wellhead: Wellhead, uncertainty: Uncertainty, rows: [Row]) -> 
   Survey { wellhead, uncertainty, rows }
 }
 
+pub fn Survey.total_depth(self) -> Depth { @rows[@rows.size - 1].depth }
+
 spec fn is_first_out_of_order(rows: [Row], at: Int) -> Bool {
   1 <= at < rows.size
     and rows[at].depth <= rows[at - 1].depth

@@ -5,6 +5,8 @@ import server/listener { Connection, EndReason }
 import ./edits
 import ./protocol { Request }
 import ./refusal { Refusal }
+import ./replies
+import ./state { database }
 import ./survey
 
 const max_line_size = 256
@@ -59,7 +61,16 @@ fn read_rows(edit connection: Connection) -> List<Text> {
 
 fn respond(edit connection: Connection, request: Request) {
   match request {
-    :add(upload) => connection.send("OK {edits.add(upload)}\n")
+    :add(upload) => connection.send("OK {edits.add_well(upload)}\n")
+    :replace(handle, upload) => {
+      edits.replace_well(handle, upload)
+      connection.send("OK\n")
+    }
+    :remove(handle) => {
+      edits.remove_well(handle)
+      connection.send("OK\n")
+    }
+    :list => connection.send(replies.listing(database.state().all_wells()))
   }
 }
 
