@@ -108,6 +108,19 @@ test "wells can be listed, replaced and removed" {
   })
 }
 
+test "a path lists its points, with the uncertainty at each" {
+  with_server(() => {
+    a = add("a planned 100 200 -30 0.5 10", "0 90 90\n10 90 90")
+    expect send("PATH {a}") == """
+      OK 3
+      0.000 100.000 200.000 -30.000 0.500
+      5.000 100.000 205.000 -30.000 0.550
+      10.000 100.000 210.000 -30.000 0.600
+      """
+    expect send("PATH a") == "ERR unknown_handle"
+  })
+}
+
 // ## Connections
 
 test "a line that isn't a command closes the connection" {

@@ -10,7 +10,12 @@ const upload_form = "name drilled|planned north east down radius growth"
 
 pub data Upload { name: Text, kind: Kind, survey: Frozen<Survey> }
 
-pub type Request = add(Upload) | replace(handle: Text, upload: Upload) | remove(handle: Text) | list
+pub type Request =
+  | add(Upload)
+  | replace(handle: Text, upload: Upload)
+  | remove(handle: Text)
+  | list
+  | path(handle: Text)
 
 // Whether rows and an END follow this line. They do even if the rest of the line is wrong.
 pub fn has_rows(line: Str) -> Bool { line.words().first() is some("ADD" | "REPLACE") }
@@ -26,6 +31,8 @@ pub fn parse(line: Str, rows: [Text]) -> Request fails Refusal {
     ["REMOVE", ..] => fail Refusal.usage("REMOVE handle")
     ["LIST"] => :list
     ["LIST", ..] => fail Refusal.usage("LIST")
+    ["PATH", handle] => :path(handle)
+    ["PATH", ..] => fail Refusal.usage("PATH handle")
     else => fail Refusal.unknown_command
   }
 }

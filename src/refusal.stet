@@ -10,6 +10,7 @@ pub type Refusal =
   | unknown_handle
   | name_taken
   | too_many_wells
+  | busy
 
 pub fn Refusal.reply(self) -> Text {
   reason: Text = match self {
@@ -24,6 +25,7 @@ pub fn Refusal.reply(self) -> Text {
     :unknown_handle => "unknown_handle"
     :name_taken => "name_taken"
     :too_many_wells => "too_many_wells"
+    :busy => "busy"
   }
 
   "ERR {reason}\n"

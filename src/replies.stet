@@ -1,6 +1,8 @@
 // Writes the replies that have several lines or numbers.
+import ./geometry { Point }
 import ./state { Well }
-import ./units
+import ./uncertainty { Radius }
+import ./units { Depth }
 
 pub fn listing(wells: [(Text, Well)]) -> Text {
   var reply = "OK {wells.size}\n"
@@ -9,4 +11,9 @@ pub fn listing(wells: [(Text, Well)]) -> Text {
   }
 
   reply
+}
+
+pub fn path_point(depth: Depth, point: Point, radius: Radius) -> Text {
+  numbers: List<Int> = [depth, point.north, point.east, point.down, radius]
+  "{numbers.map(units.format).join(" ")}\n"
 }

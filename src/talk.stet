@@ -1,7 +1,9 @@
 // Handles one connection: it reads each request, carries it out, and sends the reply.
+import cores
 import error
 import net
 import server/listener { Connection, EndReason }
+import ./conversion
 import ./edits
 import ./protocol { Request }
 import ./refusal { Refusal }
@@ -71,6 +73,24 @@ fn respond(edit connection: Connection, request: Request) {
       connection.send("OK\n")
     }
     :list => connection.send(replies.listing(database.state().all_wells()))
+    :path(handle) => send_path(edit connection, handle)
+  }
+}
+
+fn send_path(edit connection: Connection, handle: Str) {
+  well = database.state().well(handle)
+  path =
+    cores.compute(() => Frozen.of(conversion.convert(well.survey.value))) else fail Refusal.busy
+  uncertainty = well.survey.uncertainty
+  connection.send("OK {path.capsules.size + 1}\n")
+  connection.send(
+    replies.path_point(0, path.capsules[0].chord.segment.from, uncertainty.radius_at(0))
+  )
+  for batch in path.capsules.chunks(1000) {
+    lines = batch.map(
+      capsule => replies.path_point(capsule.chord.bottom, capsule.chord.segment.to, capsule.radius)
+    )
+    connection.send(lines.join(""))
   }
 }
 

@@ -1,0 +1,93 @@
+// Converts a survey to a path by minimum curvature, which joins each row to the next by an arc.
+import vectors { Vec3 }
+import ./geometry { Point, Segment }
+import ./survey { Row, Survey, Wellhead, row_above, turn_between }
+import ./units { meter }
+import ./well_path { Chord, WellPath }
+
+// A capsule has one radius, so a longer one would overstate the uncertainty at its top.
+const max_chord_length = 5 * meter
+
+// How far an arc may bow from its chord. The rest of the error is for rounding the chord's ends.
+const max_sag = well_path.chord_error - 2
+
+pub fn convert(survey: Survey) -> WellPath {
+  var chords = List<Chord>(), position = Vec3<F64>.zero()
+  for i, row in survey.rows {
+    position = add_leg(edit chords, survey.wellhead, position, row_above(survey.rows, i), row)
+  }
+
+  WellPath(chords, survey.uncertainty)
+}
+
+// Adds the chords between two rows, and returns where they end. Positions are measured from the
+// wellhead, and aren't rounded, so that rounding doesn't add up along the well.
+fn add_leg(
+  edit chords: List<Chord>,
+  wellhead: Wellhead,
+  start: Vec3<F64>,
+  upper: Row,
+  lower: Row,
+) -> Vec3<F64> {
+  length = lower.depth - upper.depth
+  if length == 0 { return start }  // A row at depth 0 only sets the first direction.
+
+  arc = Arc {
+    from: upper.direction(),
+    to: lower.direction(),
+    turn: turn_between(upper, lower),
+    length,
+  }
+
+  count = length.ceil_div(arc.chord_length())
+  var position = start, top = upper.depth
+  for number in 1..=count {
+    along = length * number / count
+    next = start + arc.offset_at(along)
+    bottom = upper.depth + along
+    chords.push(Chord {
+      segment: Segment { from: place(wellhead, position), to: place(wellhead, next) },
+      top,
+      bottom,
+    })
+
+    position = next
+    top = bottom
+  }
+
+  position
+}
+
+type Arc { from: Vec3<F64>, to: Vec3<F64>, turn: F64, length: Int }
+
+// Over the longest leg, a turn this small moves the well by a hundredth of a millimeter.
+fn Arc.is_straight(self) -> Bool { @turn < 1e-9 }
+
+// A piece of an arc bows from its chord by at most its length squared, over eight times the radius.
+fn Arc.chord_length(self) -> Int {
+  if @is_straight() { return max_chord_length }
+  radius = F64(@length) / @turn
+  min(max_chord_length, rounded((8.0 * radius * F64(max_sag)).sqrt().floor()))
+}
+
+fn Arc.offset_at(self, along: Int) -> Vec3<F64> {
+  if @is_straight() { return @from.scale(F64(along)) }
+
+  // The line from the arc's start to a point is parallel to the arc halfway there.
+  half_turn = @turn * F64(along) / F64(@length) / 2.0
+  halfway =
+    (@from.scale((@turn - half_turn).sin()) + @to.scale(half_turn.sin())).scale(1.0 / @turn.sin())
+  halfway.scale(F64(along) * half_turn.sin() / half_turn)
+}
+
+fn place(wellhead: Wellhead, position: Vec3<F64>) -> Point {
+  Point {
+    north: wellhead.north + rounded(position.x),
+    east: wellhead.east + rounded(position.y),
+    down: wellhead.down + rounded(position.z),
+  }
+}
+
+fn rounded(length: F64) -> Int {
+  length.round().to_int() else panic("a well's lengths are finite")
+}
