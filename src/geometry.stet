@@ -63,8 +63,9 @@ fn axis_gap(a_low: Coordinate, a_high: Coordinate, b_low: Coordinate, b_high: Co
 //
 // Floats only propose the direction to measure in. The gap along any direction is a lower bound, so
 // their rounding can't make two segments seem further apart than they are.
-pub fn distance(a: Segment, b: Segment) -> Size {
+pub fn distance(a: Segment, b: Segment) -> Int {
   claim result >= gap_between(a.bounds(), b.bounds())
+  claim never panics
 
   max(gap_between(a.bounds(), b.bounds()), gap_along(separating_direction(a, b), a, b))
 }
@@ -108,13 +109,13 @@ fn separating_direction(a: Segment, b: Segment) -> Direction {
   Direction { north: component(unit.x), east: component(unit.y), down: component(unit.z) }
 }
 
+// Clamping can't hide a wrong answer here, since any direction gives a safe one.
 fn component(fraction: F64) -> Component {
-  (fraction * F64(direction_length)).round().to_int(-direction_length, direction_length)
-    else panic("a unit vector's parts are between -1 and 1")
+  (fraction * F64(direction_length)).round().to_int_clamped(-direction_length, direction_length)
 }
 
 // The width of the empty slab, square to `direction`, that has `a` behind it and `b` ahead.
-fn gap_along(direction: Direction, a: Segment, b: Segment) -> Size {
+fn gap_along(direction: Direction, a: Segment, b: Segment) -> Int {
   scaled_gap = min(direction.dot(b.from), direction.dot(b.to))
     - max(direction.dot(a.from), direction.dot(a.to))
   if scaled_gap <= 0 { 0 } else { scaled_gap / direction.length_bound() }

@@ -13,4 +13,23 @@ pub fn Uncertainty.radius_at(self, depth: Depth) -> Radius {
   @at_wellhead + (@per_kilometer * depth).ceil_div(kilometer)
 }
 
+pub spec fn Uncertainty.is_within(self, other: Uncertainty) -> Bool {
+  @at_wellhead <= other.at_wellhead and @per_kilometer <= other.per_kilometer
+}
+
+// The radius never shrinks with depth, or with greater uncertainty.
+pub proof fn radius_never_shrinks(
+  less: Uncertainty,
+  more: Uncertainty,
+  upper: Depth,
+  lower: Depth,
+) {
+  require less.is_within(more), upper <= lower
+
+  claim less.radius_at(upper) <= more.radius_at(lower)
+
+  mul_monotonic(less.per_kilometer, more.per_kilometer, upper)
+  mul_monotonic(upper, lower, more.per_kilometer)
+}
+
 expect Uncertainty { at_wellhead: 500, per_kilometer: 2000 }.radius_at(1500 * meter) == 3500

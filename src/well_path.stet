@@ -50,6 +50,11 @@ pub fn WellPath.new(chords: [Chord], uncertainty: Uncertainty) -> WellPath {
   WellPath { capsules, sections, envelope }
 }
 
+// The index after that of the section's last capsule.
+pub fn WellPath.section_end(self, section: Size) -> Size {
+  min((section + 1) * section_size, @capsules.size)
+}
+
 pub fn Capsule.envelope(self) -> Envelope {
   Envelope { bounds: @chord.segment.bounds(), radius: @radius }
 }

@@ -1,0 +1,221 @@
+// Finds where two paths come closest, allowing for their uncertainty.
+part proofs/clearance
+
+import ./geometry
+import ./uncertainty { Uncertainty }
+import ./well_path { Capsule, Chord, Envelope, WellPath, chord_error, section_size }
+
+// The room between two capsules. It's negative if they overlap.
+pub fn between(a: Capsule, b: Capsule) -> Int {
+  claim result >= envelope_floor(a.envelope(), b.envelope())
+  claim never panics
+
+  geometry.distance(a.chord.segment, b.chord.segment) - a.radius - b.radius - 2 * chord_error
+}
+
+// Whether every part of one path has at least this much clearance from every part of the other.
+pub spec fn keeps_away(proposal: WellPath, neighbor: WellPath, least: Int) -> Bool {
+  every i in 0..proposal.capsules.size {
+    every j in 0..neighbor.capsules.size {
+      between(proposal.capsules[i], neighbor.capsules[j]) >= least
+    }
+  }
+}
+
+// ## Floors
+// A floor is a quick lower bound on a clearance.
+
+pub fn envelope_floor(a: Envelope, b: Envelope) -> Int {
+  geometry.gap_between(a.bounds, b.bounds) - a.radius - b.radius - 2 * chord_error
+}
+
+// This is tighter than the floor between the whole paths' envelopes.
+pub fn section_floor(proposal: WellPath, neighbor: WellPath) -> Int {
+  claim keeps_away(proposal, neighbor, result)
+
+  (ours, theirs) = nearest_sections(proposal, neighbor)
+  least = envelope_floor(proposal.sections[ours], neighbor.sections[theirs])
+  proof section_floors_hold(proposal, neighbor, least)
+  least
+}
+
+fn nearest_sections(proposal: WellPath, neighbor: WellPath) -> (Size, Size) {
+  claim result.0 < proposal.sections.size and result.1 < neighbor.sections.size
+  claim every a in proposal.sections {
+    every b in neighbor.sections {
+      envelope_floor(a, b)
+        >= envelope_floor(proposal.sections[result.0], neighbor.sections[result.1])
+    }
+  }
+
+  var nearest: (Size, Size) = (0, 0)
+  var least = envelope_floor(proposal.sections[0], neighbor.sections[0])
+  for ours, a in proposal.sections {
+    invariant nearest.0 < proposal.sections.size and nearest.1 < neighbor.sections.size
+    invariant least == envelope_floor(proposal.sections[nearest.0], neighbor.sections[nearest.1])
+    invariant every done in proposal.sections[..ours] {
+      every b in neighbor.sections { envelope_floor(done, b) >= least }
+    }
+
+    for theirs, b in neighbor.sections {
+      invariant nearest.0 < proposal.sections.size and nearest.1 < neighbor.sections.size
+      invariant least == envelope_floor(proposal.sections[nearest.0], neighbor.sections[nearest.1])
+      invariant every done in proposal.sections[..ours] {
+        every other in neighbor.sections { envelope_floor(done, other) >= least }
+      }
+
+      invariant every done in neighbor.sections[..theirs] { envelope_floor(a, done) >= least }
+
+      floor = envelope_floor(a, b)
+      if floor < least {
+        nearest = (ours, theirs)
+        least = floor
+      }
+    }
+  }
+
+  nearest
+}
+
+// ## The closest approach
+
+// A capsule of the proposal and one of the neighbor, by their indexes.
+pub data Approach { clearance: Int, ours: Size, theirs: Size }
+
+fn approach(proposal: WellPath, neighbor: WellPath, ours: Size, theirs: Size) -> Approach {
+  Approach { clearance: between(proposal.capsules[ours], neighbor.capsules[theirs]), ours, theirs }
+}
+
+// A tie goes to the shallower one, so that the order of a search doesn't affect its answer.
+fn Approach.is_closer_than(self, other: Approach) -> Bool {
+  (@clearance, @ours, @theirs) < (other.clearance, other.ours, other.theirs)
+}
+
+spec fn is_real(found: Approach, proposal: WellPath, neighbor: WellPath) -> Bool {
+  found.ours < proposal.capsules.size
+    and found.theirs < neighbor.capsules.size
+    and found.clearance == between(proposal.capsules[found.ours], neighbor.capsules[found.theirs])
+}
+
+// Whether capsules `i` and `j` have more clearance than `found`, or as much and are no shallower.
+spec fn is_unbeaten(
+  found: Approach,
+  proposal: WellPath,
+  neighbor: WellPath,
+  i: Int,
+  j: Int,
+) -> Bool {
+  if not (0 <= i < proposal.capsules.size and 0 <= j < neighbor.capsules.size) { return true }
+  other = between(proposal.capsules[i], neighbor.capsules[j])
+  found.clearance < other
+    or (found.clearance == other and (found.ours < i or (found.ours == i and found.theirs <= j)))
+}
+
+pub spec fn is_closest(found: Approach, proposal: WellPath, neighbor: WellPath) -> Bool {
+  is_real(found, proposal, neighbor) and every i in 0..proposal.capsules.size {
+    every j in 0..neighbor.capsules.size { is_unbeaten(found, proposal, neighbor, i, j) }
+  }
+}
+
+pub fn find_closest(proposal: WellPath, neighbor: WellPath) -> Approach {
+  claim is_closest(result, proposal, neighbor)
+
+  // Starting with a good guess lets the search skip most of the other sections.
+  (first_ours, first_theirs) = nearest_sections(proposal, neighbor)
+  var best = search_sections(
+    proposal,
+    neighbor,
+    first_ours,
+    first_theirs,
+    approach(proposal, neighbor, 0, 0),
+  )
+  for ours in 0..proposal.sections.size {
+    invariant is_real(best, proposal, neighbor)
+    invariant every i in 0..ours * section_size {
+      every j in 0..neighbor.capsules.size { is_unbeaten(best, proposal, neighbor, i, j) }
+    }
+
+    for theirs in 0..neighbor.sections.size {
+      invariant is_real(best, proposal, neighbor)
+      invariant every i in 0..(ours + 1) * section_size {
+        every j in 0..neighbor.capsules.size {
+          if i < ours * section_size or j < theirs * section_size {
+            is_unbeaten(best, proposal, neighbor, i, j)
+          }
+        }
+      }
+
+      best = search_sections(proposal, neighbor, ours, theirs, best)
+    }
+  }
+
+  best
+}
+
+// Returns the closest approach between two sections, if that's closer than `so_far`.
+fn search_sections(
+  proposal: WellPath,
+  neighbor: WellPath,
+  ours: Size,
+  theirs: Size,
+  so_far: Approach,
+) -> Approach {
+  require ours < proposal.sections.size, theirs < neighbor.sections.size
+
+  claim result == so_far or (is_real(result, proposal, neighbor) and result.is_closer_than(so_far))
+  claim every i in ours * section_size..(ours + 1) * section_size {
+    every j in theirs * section_size..(theirs + 1) * section_size {
+      is_unbeaten(result, proposal, neighbor, i, j)
+    }
+  }
+
+  if envelope_floor(proposal.sections[ours], neighbor.sections[theirs]) > so_far.clearance {
+    proof floor_holds_in_sections(proposal, neighbor)
+    return so_far
+  }
+
+  var best = so_far
+  for i in ours * section_size..proposal.section_end(ours) {
+    invariant best == so_far or (is_real(best, proposal, neighbor) and best.is_closer_than(so_far))
+    invariant every done in ours * section_size..i {
+      every j in theirs * section_size..(theirs + 1) * section_size {
+        is_unbeaten(best, proposal, neighbor, done, j)
+      }
+    }
+
+    best = search_from_capsule(proposal, neighbor, i, theirs, best)
+  }
+
+  best
+}
+
+// Does the same for the proposal's capsule `i` and a section of the neighbor.
+fn search_from_capsule(
+  proposal: WellPath,
+  neighbor: WellPath,
+  i: Size,
+  section: Size,
+  so_far: Approach,
+) -> Approach {
+  require i < proposal.capsules.size, section < neighbor.sections.size
+
+  claim result == so_far or (is_real(result, proposal, neighbor) and result.is_closer_than(so_far))
+  claim every j in section * section_size..(section + 1) * section_size {
+    is_unbeaten(result, proposal, neighbor, i, j)
+  }
+
+  envelope = proposal.capsules[i].envelope()
+  var best = so_far
+  for j in section * section_size..neighbor.section_end(section) {
+    invariant best == so_far or (is_real(best, proposal, neighbor) and best.is_closer_than(so_far))
+    invariant every done in section * section_size..j {
+      is_unbeaten(best, proposal, neighbor, i, done)
+    }
+
+    if envelope_floor(envelope, neighbor.capsules[j].envelope()) > best.clearance { continue }
+    candidate = approach(proposal, neighbor, i, j)
+    if candidate.is_closer_than(best) { best = candidate }
+  }
+
+  best
+}

@@ -1,0 +1,73 @@
+part of clearance
+
+// Greater uncertainty, in either well or both, never improves their clearance.
+pub proof fn uncertainty_never_helps(
+  ours: [Chord],
+  theirs: [Chord],
+  our_less: Uncertainty,
+  our_more: Uncertainty,
+  their_less: Uncertainty,
+  their_more: Uncertainty,
+) {
+  require ours.size > 0, theirs.size > 0
+  require our_less.is_within(our_more), their_less.is_within(their_more)
+
+  claim find_closest(WellPath(ours, our_more), WellPath(theirs, their_more)).clearance
+    <= find_closest(WellPath(ours, our_less), WellPath(theirs, their_less)).clearance
+
+  closest = find_closest(WellPath(ours, our_less), WellPath(theirs, their_less))
+  (our_depth, their_depth) = (ours[closest.ours].bottom, theirs[closest.theirs].bottom)
+  uncertainty.radius_never_shrinks(our_less, our_more, our_depth, our_depth)
+  uncertainty.radius_never_shrinks(their_less, their_more, their_depth, their_depth)
+  prove between(
+    WellPath(ours, our_more).capsules[closest.ours],
+    WellPath(theirs, their_more).capsules[closest.theirs],
+  ) <= closest.clearance
+}
+
+// It's safe to rule a neighbor out by its envelope alone.
+pub proof fn whole_path_floor_holds(proposal: WellPath, neighbor: WellPath) {
+  claim keeps_away(proposal, neighbor, envelope_floor(proposal.envelope, neighbor.envelope))
+
+  prove every a in proposal.capsules {
+    every b in neighbor.capsules {
+      between(a, b) >= envelope_floor(proposal.envelope, neighbor.envelope)
+    }
+  } by {
+    floor_holds(proposal.envelope, neighbor.envelope, a, b)
+  }
+}
+
+proof fn floor_holds(around_a: Envelope, around_b: Envelope, a: Capsule, b: Capsule) {
+  require around_a.encloses(a), around_b.encloses(b)
+
+  claim envelope_floor(around_a, around_b) <= between(a, b)
+
+  geometry.larger_boxes_are_no_further_apart(
+    around_a.bounds,
+    around_b.bounds,
+    a.chord.segment.bounds(),
+    b.chord.segment.bounds(),
+  )
+}
+
+proof fn floor_holds_in_sections(proposal: WellPath, neighbor: WellPath) {
+  claim every i, a in proposal.capsules {
+    every j, b in neighbor.capsules {
+      between(a, b)
+        >= envelope_floor(proposal.sections[i / section_size], neighbor.sections[j / section_size])
+    }
+  } by {
+    floor_holds(proposal.sections[i / section_size], neighbor.sections[j / section_size], a, b)
+  }
+}
+
+proof fn section_floors_hold(proposal: WellPath, neighbor: WellPath, least: Int) {
+  require every a in proposal.sections {
+    every b in neighbor.sections { envelope_floor(a, b) >= least }
+  }
+
+  claim keeps_away(proposal, neighbor, least)
+
+  floor_holds_in_sections(proposal, neighbor)
+}
