@@ -121,6 +121,55 @@ test "a path lists its points, with the uncertainty at each" {
   })
 }
 
+// ## Checks
+
+test "a check streams the closest approaches, and accounts for every drilled well" {
+  with_server(() => {
+    _ = add("far drilled 9000 0 0 0 0", "1000 0 0")
+    _ = add("beside drilled -30 -40 0 0 0", "1000 0 0")
+    crossed = add("crossed drilled 4 1002.62 0 0.5 0", "1000 0 0")
+    _ = add("other-plan planned 0 0 0 0 0", "1000 0 0")
+    plan = add("plan planned 0 0 0 1 0", "1000 90 90\n2000 90 90")
+    expect send("CHECK {plan} 5 100") == """
+      CHECKING plan depth=2000.000 neighbors=3
+      APPROACH crossed conflict clearance=2.480 distance=4.000 depth=1366.000 neighbor_depth=636.620
+      APPROACH beside near clearance=48.980 distance=50.000 depth=0.000 neighbor_depth=0.000
+      VERDICT conflict conflict=1 near=1 distant=1 unchecked=0
+      """
+    expect send("CHECK {plan} 2.48 2.48") == """
+      CHECKING plan depth=2000.000 neighbors=3
+      VERDICT clear conflict=0 near=0 distant=3 unchecked=0
+      """
+    expect send("CHECK {plan} 2.481 2.481").contains("VERDICT conflict")
+    expect send("CHECK {crossed} 5 5").contains("neighbors=2\nVERDICT clear")
+  })
+}
+
+test "a distant well isn't ruled out if its uncertainty reaches the proposal, even after a restart" {
+  with_server(() => {
+    plan = add("plan planned 0 0 0 0 0", "1000 0 0")
+    old_well = add("old drilled 500 0 0 0 0", "1000 0 0")
+    expect send("CHECK {plan} 0 0").contains("VERDICT clear")
+    expect send("REPLACE {old_well} old drilled 500 0 0 0 500\n1000 0 0\nEND") == "OK"
+    reply = send("CHECK {plan} 0 0")
+    expect reply.contains("APPROACH old conflict clearance=-0.020")
+
+    power_loss()
+    start([])
+    expect send("CHECK {plan} 0 0", on: "later") == reply
+  })
+}
+
+test "a check needs a known well, and a range that covers its margin" {
+  with_server(() => {
+    plan = add("plan planned 0 0 0 0 0", "1000 0 0")
+    expect send("CHECK plan 5 9") == "ERR unknown_handle"
+    expect send("CHECK {plan} -1 9") == "ERR bad_value field=margin"
+    expect send("CHECK {plan} 9 5") == "ERR bad_value field=range"
+    expect send("CHECK {plan}") == "ERR usage CHECK handle margin range"
+  })
+}
+
 // ## Connections
 
 test "a line that isn't a command closes the connection" {

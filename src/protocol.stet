@@ -4,6 +4,7 @@ import ./state { Kind }
 import ./survey { Row, Survey, Wellhead }
 import ./uncertainty { Amount, Uncertainty }
 import ./units { Azimuth, Depth, GridCoordinate, Inclination }
+import ./verdict { Criteria, Spacing }
 
 const max_name_size = 64
 const upload_form = "name drilled|planned north east down radius growth"
@@ -16,6 +17,7 @@ pub type Request =
   | remove(handle: Text)
   | list
   | path(handle: Text)
+  | check(handle: Text, criteria: Criteria)
 
 // Whether rows and an END follow this line. They do even if the rest of the line is wrong.
 pub fn has_rows(line: Str) -> Bool { line.words().first() is some("ADD" | "REPLACE") }
@@ -33,8 +35,17 @@ pub fn parse(line: Str, rows: [Text]) -> Request fails Refusal {
     ["LIST", ..] => fail Refusal.usage("LIST")
     ["PATH", handle] => :path(handle)
     ["PATH", ..] => fail Refusal.usage("PATH handle")
+    ["CHECK", handle, margin, range] => :check(handle, parse_criteria(margin, range))
+    ["CHECK", ..] => fail Refusal.usage("CHECK handle margin range")
     else => fail Refusal.unknown_command
   }
+}
+
+fn parse_criteria(margin_word: Str, range_word: Str) -> Criteria {
+  margin = parse_spacing(margin_word) else fail Refusal.bad_value("margin")
+  range = parse_spacing(range_word) else fail Refusal.bad_value("range")
+  if range < margin { fail Refusal.bad_value("range") }
+  Criteria { margin, range }
 }
 
 fn parse_upload(words: [Str], rows: [Text]) -> Upload {
@@ -63,6 +74,7 @@ fn is_name(word: Str) -> Bool {
 
 fn parse_coordinate(word: Str) -> GridCoordinate? { GridCoordinate.of(try units.parse(word)) }
 fn parse_amount(word: Str) -> Amount? { Amount.of(try units.parse(word)) }
+fn parse_spacing(word: Str) -> Spacing? { Spacing.of(try units.parse(word)) }
 fn parse_depth(word: Str) -> Depth? { Depth.of(try units.parse(word)) }
 fn parse_inclination(word: Str) -> Inclination? { Inclination.of(try units.parse(word)) }
 fn parse_azimuth(word: Str) -> Azimuth? { Azimuth.of(try units.parse(word)) }

@@ -1,8 +1,10 @@
 // Writes the replies that have several lines or numbers.
 import ./geometry { Point }
+import ./scan { Encounter }
 import ./state { Well }
 import ./uncertainty { Radius }
 import ./units { Depth }
+import ./verdict { Criteria, Finding, Standing }
 
 pub fn listing(wells: [(Text, Well)]) -> Text {
   var reply = "OK {wells.size}\n"
@@ -16,4 +18,30 @@ pub fn listing(wells: [(Text, Well)]) -> Text {
 pub fn path_point(depth: Depth, point: Point, radius: Radius) -> Text {
   numbers: List<Int> = [depth, point.north, point.east, point.down, radius]
   "{numbers.map(units.format).join(" ")}\n"
+}
+
+pub fn check_heading(proposal: Well, neighbor_count: Int) -> Text {
+  depth = units.format(proposal.survey.total_depth())
+  "CHECKING {proposal.name} depth={depth} neighbors={neighbor_count}\n"
+}
+
+pub fn approach(encounter: Encounter, criteria: Criteria) -> Text {
+  words: List<Text> = [
+    encounter.neighbor,
+    criteria.standing(:measured(encounter.clearance)).name,
+    "clearance={units.format(encounter.clearance)}",
+    "distance={units.format(encounter.distance)}",
+    "depth={units.format(encounter.depth)}",
+    "neighbor_depth={units.format(encounter.neighbor_depth)}",
+  ]
+
+  "APPROACH {words.join(" ")}\n"
+}
+
+pub fn summary(findings: [Finding], criteria: Criteria) -> Text {
+  counts = Standing.all.map(standing => {
+    "{standing.name}={findings.count(finding => criteria.standing(finding) == standing)}"
+  })
+
+  "VERDICT {criteria.verdict(findings).name} {counts.join(" ")}\n"
 }

@@ -3,13 +3,16 @@ import server/saved_state
 import server/store
 import ./refusal { Refusal }
 import ./survey { Survey }
+import ./well_path { Envelope }
 
 const max_wells = 10_000
 
 // A drilled well is a neighbor of every other well. A planned one is nobody's neighbor.
 pub type Kind = drilled | planned
 
-pub data Well { name: Text, kind: Kind, survey: Frozen<Survey> }
+// The envelope of the survey's path is saved, so that a distant well is ruled out without being
+// converted. A release that changes how paths or radii are worked out has to work it out again.
+pub data Well { name: Text, kind: Kind, survey: Frozen<Survey>, envelope: Envelope }
 
 data WellIndexes { name: store.Index<Text> }
 
@@ -35,6 +38,14 @@ pub fn State.well(self, handle: Str) -> Well fails Refusal {
 
 // Returns each well with its handle, oldest first.
 pub fn State.all_wells(self) -> List<(Text, Well)> { @wells.all().to_list() }
+
+pub fn State.neighbors_of(self, handle: Str) -> List<Well> {
+  @all_wells().filter_map(((other, well)) => if other != handle and well.kind is :drilled {
+    well
+  } else {
+    none
+  })
+}
 
 pub fn State.add(edit self, handle: Str, well: Well) fails Refusal {
   if @wells.has_conflict(handle, well) { fail Refusal.name_taken }

@@ -8,10 +8,13 @@ import ./edits
 import ./protocol { Request }
 import ./refusal { Refusal }
 import ./replies
-import ./state { database }
+import ./scan
+import ./state { database, Well }
 import ./survey
+import ./verdict { Criteria }
 
 const max_line_size = 256
+const check_time_limit = 30s
 
 pub const options: listener.Options = listener.Options {
   idle_timeout: 5m,
@@ -74,7 +77,32 @@ fn respond(edit connection: Connection, request: Request) {
     }
     :list => connection.send(replies.listing(database.state().all_wells()))
     :path(handle) => send_path(edit connection, handle)
+    :check(handle, criteria) => send_check(edit connection, handle, criteria)
   }
+}
+
+fn send_check(edit connection: Connection, handle: Str, criteria: Criteria) {
+  (proposal, neighbors) = proposal_and_neighbors(handle)
+  send_now(edit connection, replies.check_heading(proposal, neighbors.size))
+  findings = scan.run(
+    proposal,
+    neighbors,
+    criteria,
+    check_time_limit,
+    encounter => send_now(edit connection, replies.approach(encounter, criteria)),
+  )
+  connection.send(replies.summary(findings, criteria))
+}
+
+// Both come from the same moment, and later changes don't affect the check.
+fn proposal_and_neighbors(handle: Str) -> (Well, List<Well>) {
+  state = database.state()
+  (state.well(handle), state.neighbors_of(handle))
+}
+
+fn send_now(edit connection: Connection, line: Str) {
+  connection.send(line)
+  connection.flush()
 }
 
 fn send_path(edit connection: Connection, handle: Str) {

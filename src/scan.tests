@@ -1,0 +1,87 @@
+import ./samples { Sketch, survey_at }
+import ./survey { Survey }
+import ./units { meter }
+
+fn well(name: Str, survey: Survey) -> Well {
+  Well {
+    name,
+    kind: :drilled,
+    survey: Frozen.of(survey),
+    envelope: conversion.convert(survey).envelope,
+  }
+}
+
+// Returns each reported clearance with its neighbor's name, and the verdict.
+fn scan(
+  proposal: Well,
+  neighbors: [Well],
+  criteria: Criteria,
+  time_limit: Duration = 30s,
+) -> (List<(Int, Text)>, verdict.Verdict) {
+  var reported = List<(Int, Text)>()
+  findings = run(
+    proposal,
+    neighbors,
+    criteria,
+    time_limit,
+    found => reported.push((found.clearance, found.neighbor)),
+  )
+  (reported, criteria.verdict(findings))
+}
+
+fn clearance_by_every_pair(proposal: Well, neighbor: Well) -> Int {
+  theirs = conversion.convert(neighbor.survey.value)
+  var least = Int.max_value()
+  for a in conversion.convert(proposal.survey.value).capsules {
+    for b in theirs.capsules { least = min(least, clearance.between(a, b)) }
+  }
+
+  least
+}
+
+type Field = List<Sketch> where it.size <= 14
+
+test "a scan reports every neighbor in range, worst first" (
+  plan: Sketch,
+  field: Field,
+  margin: u8,
+  beyond: u16,
+) {
+  proposal = well("plan", plan.survey())
+  neighbors = List.filled_by(field.size, i => well("w{i}", field[i].survey()))
+  criteria = Criteria { margin: Int(margin) * 20, range: Int(margin) * 20 + beyond }
+  expected = neighbors.map(neighbor => (clearance_by_every_pair(proposal, neighbor), neighbor.name))
+
+  (reported, verdict) = scan(proposal, neighbors, criteria)
+  expect reported == expected.filter(each => each.0 < criteria.range).sorted()
+  expect verdict == if expected.all(each => each.0 >= criteria.margin) { :clear } else { :conflict }
+}
+
+test "the worst neighbor comes first even if many others looked likelier" {
+  // The boxes of these slanting wells overlap the proposal's, and the short one's don't.
+  slant: List<(Int, Int, Int)> = [(0, 45, 45), (500, 45, 45)]
+  neighbors = List.filled_by(9, i => well("slant-{i}", survey_at(20 + i, 0, slant)))
+    + [well("short", survey_at(-3, 0, [(10, 0, 0)]))]
+  (reported, _) =
+    scan(well("plan", survey_at(0, 0, slant)), neighbors, Criteria { margin: 0, range: 99 * meter })
+  expect reported.size == 10 and reported.is_sorted()
+  expect reported[0] == (2980, "short")
+}
+
+test "a scan that runs out of time isn't clear, though all that it measured was" {
+  neighbors = List.filled_by(9, i => well("w{i}", survey_at(50 - i, 0, [(100, 0, 0)])))
+  proposal = well("plan", survey_at(0, 0, [(100, 0, 0)]))
+  criteria = Criteria { margin: meter, range: 99 * meter }
+  expect scan(proposal, neighbors, criteria, time_limit: 0s) == ([], :unfinished)
+
+  // The first reports come before the other neighbors are measured, so a slow reader uses up the
+  // time.
+  var reported = List<Text>()
+  findings = run(proposal, neighbors, criteria, 30s, found => {
+    reported.push(found.neighbor)
+    _ = tasks.sleep(20s)
+  })
+
+  expect reported == ["w8", "w7", "w6", "w5"]
+  expect criteria.verdict(findings) == :unfinished
+}
