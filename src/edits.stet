@@ -6,6 +6,7 @@ import ./conversion
 import ./protocol { Upload }
 import ./refusal { Refusal }
 import ./state { database, State, Well }
+import ./survey { Row }
 
 // Returns the new well's handle.
 pub fn add_well(upload: Upload) -> Text {
@@ -15,6 +16,23 @@ pub fn add_well(upload: Upload) -> Text {
     state.add(handle, well)
     handle
   })
+}
+
+pub fn extend_well(handle: Str, rows: [Row]) {
+  // The survey is converted outside the change, so that other writers don't wait for that. If one
+  // of them changes this well meanwhile, it starts again from their version.
+  loop {
+    earlier = database.state().well(handle)
+    longer = earlier.survey.extended(rows) catch flaw { fail Refusal.flawed(flaw) }
+    well = well_from(Upload { name: earlier.name, kind: earlier.kind, survey: Frozen.of(longer) })
+    was_saved = change((state, _) => {
+      if state.well(handle) != earlier { return false }
+      state.replace(handle, well)
+      true
+    })
+
+    if was_saved { return }
+  }
 }
 
 pub fn replace_well(handle: Str, upload: Upload) {

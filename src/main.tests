@@ -170,6 +170,46 @@ test "a check needs a known well, and a range that covers its margin" {
   })
 }
 
+// ## Extensions
+
+test "an extension has to go deeper, so sending one twice does no harm" {
+  with_server(() => {
+    a = add("a drilled 0 0 0 0 0", "50 0 0\n100 0 0")
+    expect send("EXTEND {a}\n130 1 0\nEND") == "OK"
+    expect send("EXTEND {a}\n130 1 0\nEND") == "ERR depth_not_increasing row=1"
+    expect send("EXTEND {a}\n160 1 0\n150 1 0\nEND") == "ERR depth_not_increasing row=2"
+    expect send("EXTEND {a}\n160 179 180\nEND") == "ERR direction_reverses row=1"
+    expect send("EXTEND b\n160 1 0\nEND") == "ERR unknown_handle"
+    expect send("LIST") == "OK 1\n{a} a drilled 130.000"
+  })
+}
+
+test "a neighbor that drills on toward a clear proposal turns it into a conflict" {
+  with_server(() => {
+    plan = add("plan planned 0 1000 0 0 0", "1000 0 0")
+    rig = add("rig drilled 0 0 0 0 0", "1000 90 90")
+    expect send("CHECK {plan} 5 50").contains("VERDICT clear")
+    expect send("EXTEND {rig}\n1500 90 90\nEND") == "OK"
+    expect send("CHECK {plan} 5 50").contains("APPROACH rig conflict clearance=-0.020")
+  })
+}
+
+test "when clients extend a well at once, no confirmed row is lost" {
+  with_server(() => {
+    a = add("a drilled 0 0 0 0 0", "1 0 0")
+    replies = simulate(only: [], () => {
+      tasks.map([2, 3, 4], depth => send("EXTEND {a}\n{depth} 0 0\nEND", on: "client-{depth}"))
+    })
+
+    path = send("PATH {a}")
+    expect replies[2] == "OK"
+    for i, reply in replies {
+      expect reply
+        == if path.contains("\n{i + 2}.000 ") { "OK" } else { "ERR depth_not_increasing row=1" }
+    }
+  })
+}
+
 // ## Connections
 
 test "a line that isn't a command closes the connection" {

@@ -13,6 +13,7 @@ pub data Upload { name: Text, kind: Kind, survey: Frozen<Survey> }
 
 pub type Request =
   | add(Upload)
+  | extend(handle: Text, rows: List<Row>)
   | replace(handle: Text, upload: Upload)
   | remove(handle: Text)
   | list
@@ -20,13 +21,15 @@ pub type Request =
   | check(handle: Text, criteria: Criteria)
 
 // Whether rows and an END follow this line. They do even if the rest of the line is wrong.
-pub fn has_rows(line: Str) -> Bool { line.words().first() is some("ADD" | "REPLACE") }
+pub fn has_rows(line: Str) -> Bool { line.words().first() is some("ADD" | "EXTEND" | "REPLACE") }
 
 pub fn parse(line: Str, rows: [Text]) -> Request fails Refusal {
   words = line.words().list()
   match words {
     ["ADD", _, _, _, _, _, _, _] => :add(parse_upload(words[1..], rows))
     ["ADD", ..] => fail Refusal.usage("ADD {upload_form}")
+    ["EXTEND", handle] => :extend(handle, parse_rows(rows))
+    ["EXTEND", ..] => fail Refusal.usage("EXTEND handle")
     ["REPLACE", handle, _, _, _, _, _, _, _] => :replace(handle, parse_upload(words[2..], rows))
     ["REPLACE", ..] => fail Refusal.usage("REPLACE handle {upload_form}")
     ["REMOVE", handle] => :remove(handle)

@@ -48,6 +48,29 @@ pub fn Survey.new(wellhead: Wellhead, uncertainty: Uncertainty, rows: [Row]) -> 
   Survey { wellhead, uncertainty, rows }
 }
 
+// A flaw's row is counted among the new rows, since those are all that the client sent.
+pub fn Survey.extended(self, more: [Row]) -> Survey fails Flaw {
+  claim if succeeds {
+    result.rows == @rows + more
+      and result.wellhead == @wellhead
+      and result.uncertainty == @uncertainty
+  }
+
+  claim every i in 0..more.size {
+    if is_first_out_of_order(@rows + more, @rows.size + i) {
+      fails :depth_order(row) and row == i + 1
+    }
+  }
+
+  Survey(@wellhead, @uncertainty, @rows + more) catch flaw {
+    match flaw {
+      :depth_order(row) => fail Flaw.depth_order(row - @rows.size)
+      :reversal(row) => fail Flaw.reversal(row - @rows.size)
+      :no_depth | :too_many_rows => fail flaw
+    }
+  }
+}
+
 pub fn Survey.total_depth(self) -> Depth { @rows[@rows.size - 1].depth }
 
 spec fn is_first_out_of_order(rows: [Row], at: Int) -> Bool {

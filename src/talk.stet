@@ -67,6 +67,10 @@ fn read_rows(edit connection: Connection) -> List<Text> {
 fn respond(edit connection: Connection, request: Request) {
   match request {
     :add(upload) => connection.send("OK {edits.add_well(upload)}\n")
+    :extend(handle, rows) => {
+      edits.extend_well(handle, rows)
+      connection.send("OK\n")
+    }
     :replace(handle, upload) => {
       edits.replace_well(handle, upload)
       connection.send("OK\n")
