@@ -1,5 +1,4 @@
-import ./conversion { convert }
-import ./samples { Sketch, survey_at }
+import ./samples { Sketch, convert, survey_at }
 import ./survey { Survey }
 import ./units { meter }
 

@@ -11,13 +11,38 @@ const max_chord_length = 5 * meter
 // How far an arc may bow from its chord. The rest of the error is for rounding the chord's ends.
 const max_sag = well_path.chord_error - 2
 
-pub fn convert(survey: Survey) -> WellPath {
-  var chords = List<Chord>(), position = Vec3<F64>.zero()
-  for i, row in survey.rows {
-    position = add_leg(edit chords, survey.wellhead, position, row_above(survey.rows, i), row)
+// Where the conversion had got to after a row, which is all that it needs to carry on from there.
+type Station { position: Vec3<F64>, chord_count: Size }
+
+pub type Conversion {
+  pub readonly survey: Frozen<Survey>,
+  pub readonly path: Frozen<WellPath>,
+  stations: List<Station>,
+}
+
+// Keeps the chords of `earlier` down to the first row that differs, and works out only the rest.
+pub fn Conversion.new(survey: Frozen<Survey>, earlier: Frozen<Conversion>? = none) -> Conversion {
+  var stations = List<Station>(), chords = List<Chord>()
+  if earlier is some(source) {
+    stations = source.unchanged_stations(survey.value)
+    if stations.last() is some(last) {
+      chords = source.path.capsules[..last.chord_count].map(capsule => capsule.chord)
+    }
   }
 
-  WellPath(chords, survey.uncertainty)
+  var position = stations.last()?.position else Vec3<F64>.zero()
+  for i in stations.size..survey.rows.size {
+    upper = row_above(survey.rows, i)
+    position = add_leg(edit chords, survey.wellhead, position, upper, survey.rows[i])
+    stations.push(Station { position, chord_count: chords.size })
+  }
+
+  Conversion { survey, path: Frozen.of(WellPath(chords, survey.uncertainty)), stations }
+}
+
+fn Conversion.unchanged_stations(self, survey: Survey) -> List<Station> {
+  if survey.wellhead != @survey.wellhead { return [] }
+  @stations[..@survey.rows.common_prefix(survey.rows).size]
 }
 
 // Adds the chords between two rows, and returns where they end. Positions are measured from the

@@ -1,4 +1,4 @@
-import ./samples { Sketch, survey_at }
+import ./samples { Revision, Sketch, convert, survey_at }
 
 fn bottom_of(survey: Survey) -> (Int, Int, Int) {
   path = convert(survey)
@@ -56,4 +56,24 @@ test "a bit that follows the survey in small steps stays by the chords" (sketch:
   }
 
   expect reached == survey.total_depth()
+}
+
+test "an extension keeps every station, and a correction keeps those above it" {
+  upper: List<(Int, Int, Int)> = [(100, 0, 0), (200, 10, 0), (300, 20, 5)]
+  earlier = Conversion(Frozen.of(survey_at(0, 0, upper)))
+  expect earlier.unchanged_stations(survey_at(0, 0, upper + [(400, 30, 5)])).size == 3
+  expect earlier.unchanged_stations(survey_at(0, 0, [upper[0], (200, 11, 0), upper[2]])).size == 1
+  expect earlier.unchanged_stations(survey_at(1, 0, upper)).size == 0
+}
+
+test "building on an earlier conversion gives the same path" (
+  first: Sketch,
+  revisions: [Revision; 4],
+) {
+  var sketch = first, latest = Conversion(Frozen.of(first.survey()))
+  for revision in revisions {
+    sketch = sketch.revised(revision)
+    latest = Conversion(Frozen.of(sketch.survey()), Frozen.of(latest))
+    expect latest.path.value == convert(sketch.survey())
+  }
 }

@@ -1,10 +1,9 @@
 // The requests that change wells. Each returns only once its change is on disk.
-import cores
 import server/rules
 import server/saved_state { Tx }
-import ./conversion
 import ./protocol { Upload }
 import ./refusal { Refusal }
+import ./reuse
 import ./state { database, State, Well }
 import ./survey { Row }
 
@@ -43,9 +42,8 @@ pub fn replace_well(handle: Str, upload: Upload) {
 pub fn remove_well(handle: Str) { change((state, _) => state.remove(handle)) }
 
 fn well_from(upload: Upload) -> Well {
-  envelope =
-    cores.compute(() => conversion.convert(upload.survey.value).envelope) else fail Refusal.busy
-  Well { name: upload.name, kind: upload.kind, survey: upload.survey, envelope }
+  path = reuse.path_of(upload.name, upload.survey) else fail Refusal.busy
+  Well { name: upload.name, kind: upload.kind, survey: upload.survey, envelope: path.envelope }
 }
 
 type Outcome<T: Copy + Owned> = saved(T) | refused(Refusal)

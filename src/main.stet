@@ -8,6 +8,7 @@ import system
 import tasks
 import server/listener
 import server/saved_state
+import ./reuse { Cache, Recent }
 import ./state { database }
 import ./talk
 
@@ -32,7 +33,7 @@ fn main() {
   system.private_file_modes()  // so that this machine's other users can't read what it saves
   options = cli.read<Options>("clearance")
   folder: Path = options.data?.path() else "data"
-  with saved_state.Store = database.open_in(folder) {
+  with saved_state.Store = database.open_in(folder), Recent = Cache() {
     database.upkeep().run(() => serve(options.listen))
   }
 }

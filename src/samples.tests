@@ -1,7 +1,11 @@
 // Surveys for the tests of several modules.
+import ./conversion { Conversion }
 import ./survey { Row, Survey, Wellhead }
 import ./uncertainty { Uncertainty }
 import ./units { Azimuth, degree, meter }
+import ./well_path { WellPath }
+
+pub fn convert(survey: Survey) -> WellPath { Conversion(Frozen.of(survey)).path.value }
 
 // Takes meters and degrees.
 pub fn survey_at(
@@ -56,4 +60,21 @@ pub fn Sketch.survey(self) -> Survey {
   }
 
   result
+}
+
+// The ways in which a new survey can differ from the last.
+pub type Revision = extend(Leg) | shorten | correct(index: u8, leg: Leg) | move(Slot) | doubt(u16)
+
+pub fn Sketch.revised(self, revision: Revision) -> Sketch {
+  match revision {
+    :extend(leg) => Sketch { ..self, legs: @legs.first_items(11) + [leg] }
+    :shorten => Sketch { ..self, legs: @legs[..@legs.size / 2] }
+    :correct(index, leg) => {
+      var legs = copy @legs
+      if not legs.is_empty() { legs[index % legs.size] = leg }
+      Sketch { ..self, legs }
+    }
+    :move(north) => Sketch { ..self, north }
+    :doubt(growth) => Sketch { ..self, growth }
+  }
 }

@@ -2,8 +2,8 @@
 import cores
 import tasks
 import ./clearance { Approach }
-import ./conversion
 import ./geometry
+import ./reuse
 import ./state { Well }
 import ./verdict { Criteria, Finding }
 import ./well_path { Chord, WellPath }
@@ -87,9 +87,7 @@ fn before<T>(deadline: MonotonicTime, work: fn() -> T?) -> T? {
   if time_left > 0s { tasks.limit_waits(time_left, work) } else { none }
 }
 
-fn path_of(well: Well) -> Frozen<WellPath>? {
-  cores.compute(() => Frozen.of(conversion.convert(well.survey.value)))
-}
+fn path_of(well: Well) -> Frozen<WellPath>? { reuse.path_of(well.name, well.survey) }
 
 fn tighter_floor(proposal: Frozen<WellPath>, neighbor: Well) -> Int? {
   path = try path_of(neighbor)

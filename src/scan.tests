@@ -1,14 +1,12 @@
-import ./samples { Sketch, survey_at }
+import ./reuse { Cache, Recent }
+import ./samples { Sketch, convert, survey_at }
 import ./survey { Survey }
 import ./units { meter }
 
+with Recent = Cache()
+
 fn well(name: Str, survey: Survey) -> Well {
-  Well {
-    name,
-    kind: :drilled,
-    survey: Frozen.of(survey),
-    envelope: conversion.convert(survey).envelope,
-  }
+  Well { name, kind: :drilled, survey: Frozen.of(survey), envelope: convert(survey).envelope }
 }
 
 // Returns each reported clearance with its neighbor's name, and the verdict.
@@ -30,9 +28,9 @@ fn scan(
 }
 
 fn clearance_by_every_pair(proposal: Well, neighbor: Well) -> Int {
-  theirs = conversion.convert(neighbor.survey.value)
+  theirs = convert(neighbor.survey.value)
   var least = Int.max_value()
-  for a in conversion.convert(proposal.survey.value).capsules {
+  for a in convert(proposal.survey.value).capsules {
     for b in theirs.capsules { least = min(least, clearance.between(a, b)) }
   }
 

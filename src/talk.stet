@@ -1,13 +1,12 @@
 // Handles one connection: it reads each request, carries it out, and sends the reply.
-import cores
 import error
 import net
 import server/listener { Connection, EndReason }
-import ./conversion
 import ./edits
 import ./protocol { Request }
 import ./refusal { Refusal }
 import ./replies
+import ./reuse
 import ./scan
 import ./state { database, Well }
 import ./survey
@@ -111,8 +110,7 @@ fn send_now(edit connection: Connection, line: Str) {
 
 fn send_path(edit connection: Connection, handle: Str) {
   well = database.state().well(handle)
-  path =
-    cores.compute(() => Frozen.of(conversion.convert(well.survey.value))) else fail Refusal.busy
+  path = reuse.path_of(well.name, well.survey) else fail Refusal.busy
   uncertainty = well.survey.uncertainty
   connection.send("OK {path.capsules.size + 1}\n")
   connection.send(

@@ -1,0 +1,40 @@
+// Does the geometry on helper threads, and keeps recent results for later requests to build on.
+//
+// An entry is only a starting point, which is compared with the current survey before any of it is
+// used. So nothing has to be invalidated, and it doesn't matter which of two racing entries is
+// kept.
+import cores
+import lru { Lru }
+import server/config
+import ./conversion { Conversion }
+import ./survey { Survey }
+import ./well_path { WellPath }
+
+const max_entries = 100_000
+
+// An entry weighs as much as it has capsules, which take about 80 bytes each.
+const max_capsules = 4_000_000
+
+pub shared port Recent = Cache { conversion, keep_conversion }
+
+pub type Cache { conversions: Lru<Text, Frozen<Conversion>> }
+
+pub fn Cache.new() -> Cache { Cache { conversions: Lru.new(max_entries, max_capsules) } }
+
+fn Cache.conversion(edit self, name: Str) -> Frozen<Conversion>? { @conversions.get(name) }
+
+fn Cache.keep_conversion(edit self, name: Str, take entry: Frozen<Conversion>, may_grow: Bool) {
+  weight = entry.path.capsules.size
+  if not may_grow { @conversions.shrink_before_put(weight) }
+  _ = @conversions.put(name, entry, weight)
+}
+
+// Returns none if the task is canceled or past its deadline, or the server is overloaded.
+pub fn path_of(name: Str, survey: Frozen<Survey>) -> Frozen<WellPath>? {
+  earlier = Recent.conversion(name)
+  if earlier is some(entry) and entry.survey == survey { return entry.path }
+
+  current = try cores.compute(() => Frozen.of(Conversion(survey, earlier)))
+  Recent.keep_conversion(name, current, config.has_memory_for_growth())
+  current.path
+}
