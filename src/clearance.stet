@@ -91,14 +91,23 @@ fn Approach.is_closer_than(self, other: Approach) -> Bool {
   (@clearance, @ours, @theirs) < (other.clearance, other.ours, other.theirs)
 }
 
-spec fn is_real(found: Approach, proposal: WellPath, neighbor: WellPath) -> Bool {
+pub spec fn is_real(found: Approach, proposal: WellPath, neighbor: WellPath) -> Bool {
   found.ours < proposal.capsules.size
     and found.theirs < neighbor.capsules.size
     and found.clearance == between(proposal.capsules[found.ours], neighbor.capsules[found.theirs])
 }
 
+spec fn Approach.may_replace(
+  self,
+  earlier: Approach,
+  proposal: WellPath,
+  neighbor: WellPath,
+) -> Bool {
+  self == earlier or (is_real(self, proposal, neighbor) and @is_closer_than(earlier))
+}
+
 // Whether capsules `i` and `j` have more clearance than `found`, or as much and are no shallower.
-spec fn is_unbeaten(
+pub spec fn is_unbeaten(
   found: Approach,
   proposal: WellPath,
   neighbor: WellPath,
@@ -121,22 +130,37 @@ pub fn find_closest(proposal: WellPath, neighbor: WellPath) -> Approach {
   claim is_closest(result, proposal, neighbor)
 
   // Starting with a good guess lets the search skip most of the other sections.
-  (first_ours, first_theirs) = nearest_sections(proposal, neighbor)
-  var best = search_sections(
-    proposal,
-    neighbor,
-    first_ours,
-    first_theirs,
-    approach(proposal, neighbor, 0, 0),
-  )
+  (ours, theirs) = nearest_sections(proposal, neighbor)
+  guess = search_sections(proposal, neighbor, ours, theirs, approach(proposal, neighbor, 0, 0))
+  search_below(proposal, neighbor, Settled { ours: 0, theirs: 0 }, guess)
+}
+
+// The number of capsules at the top of each path that have already been compared with each other.
+pub data Settled { ours: Size, theirs: Size }
+
+// Finds the closest approach, given one that nothing in the settled parts beats.
+pub fn search_below(
+  proposal: WellPath,
+  neighbor: WellPath,
+  settled: Settled,
+  so_far: Approach,
+) -> Approach {
+  proved require is_real(so_far, proposal, neighbor)
+  proved require every i in 0..settled.ours {
+    every j in 0..settled.theirs { is_unbeaten(so_far, proposal, neighbor, i, j) }
+  }
+
+  claim is_closest(result, proposal, neighbor)
+
+  var best = so_far
   for ours in 0..proposal.sections.size {
-    invariant is_real(best, proposal, neighbor)
+    invariant best.may_replace(so_far, proposal, neighbor)
     invariant every i in 0..ours * section_size {
       every j in 0..neighbor.capsules.size { is_unbeaten(best, proposal, neighbor, i, j) }
     }
 
     for theirs in 0..neighbor.sections.size {
-      invariant is_real(best, proposal, neighbor)
+      invariant best.may_replace(so_far, proposal, neighbor)
       invariant every i in 0..(ours + 1) * section_size {
         every j in 0..neighbor.capsules.size {
           if i < ours * section_size or j < theirs * section_size {
@@ -145,7 +169,11 @@ pub fn find_closest(proposal: WellPath, neighbor: WellPath) -> Approach {
         }
       }
 
-      best = search_sections(proposal, neighbor, ours, theirs, best)
+      is_settled = proposal.section_end(ours) <= settled.ours
+        and neighbor.section_end(theirs) <= settled.theirs
+      if not is_settled {
+        best = search_sections(proposal, neighbor, ours, theirs, best)
+      }
     }
   }
 
@@ -162,7 +190,7 @@ fn search_sections(
 ) -> Approach {
   require ours < proposal.sections.size, theirs < neighbor.sections.size
 
-  claim result == so_far or (is_real(result, proposal, neighbor) and result.is_closer_than(so_far))
+  claim result.may_replace(so_far, proposal, neighbor)
   claim every i in ours * section_size..(ours + 1) * section_size {
     every j in theirs * section_size..(theirs + 1) * section_size {
       is_unbeaten(result, proposal, neighbor, i, j)
@@ -176,7 +204,7 @@ fn search_sections(
 
   var best = so_far
   for i in ours * section_size..proposal.section_end(ours) {
-    invariant best == so_far or (is_real(best, proposal, neighbor) and best.is_closer_than(so_far))
+    invariant best.may_replace(so_far, proposal, neighbor)
     invariant every done in ours * section_size..i {
       every j in theirs * section_size..(theirs + 1) * section_size {
         is_unbeaten(best, proposal, neighbor, done, j)
@@ -199,7 +227,7 @@ fn search_from_capsule(
 ) -> Approach {
   require i < proposal.capsules.size, section < neighbor.sections.size
 
-  claim result == so_far or (is_real(result, proposal, neighbor) and result.is_closer_than(so_far))
+  claim result.may_replace(so_far, proposal, neighbor)
   claim every j in section * section_size..(section + 1) * section_size {
     is_unbeaten(result, proposal, neighbor, i, j)
   }
@@ -207,7 +235,7 @@ fn search_from_capsule(
   envelope = proposal.capsules[i].envelope()
   var best = so_far
   for j in section * section_size..neighbor.section_end(section) {
-    invariant best == so_far or (is_real(best, proposal, neighbor) and best.is_closer_than(so_far))
+    invariant best.may_replace(so_far, proposal, neighbor)
     invariant every done in section * section_size..j {
       is_unbeaten(best, proposal, neighbor, i, done)
     }

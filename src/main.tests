@@ -132,8 +132,8 @@ test "a check streams the closest approaches, and accounts for every drilled wel
     plan = add("plan planned 0 0 0 1 0", "1000 90 90\n2000 90 90")
     expect send("CHECK {plan} 5 100") == """
       CHECKING plan depth=2000.000 neighbors=3
-      APPROACH crossed conflict clearance=2.480 distance=4.000 depth=1366.000 neighbor_depth=636.620
-      APPROACH beside near clearance=48.980 distance=50.000 depth=0.000 neighbor_depth=0.000
+      APPROACH crossed conflict clearance=2.480 distance=4.000 depth=1366.000 neighbor_depth=636.620 reused=nothing
+      APPROACH beside near clearance=48.980 distance=50.000 depth=0.000 neighbor_depth=0.000 reused=nothing
       VERDICT conflict conflict=1 near=1 distant=1 unchecked=0
       """
     expect send("CHECK {plan} 2.48 2.48") == """
@@ -207,6 +207,51 @@ test "when clients extend a well at once, no confirmed row is lost" {
       expect reply
         == if path.contains("\n{i + 2}.000 ") { "OK" } else { "ERR depth_not_increasing row=1" }
     }
+  })
+}
+
+// Returns what a check reused for each neighbor.
+fn reuse_in(reply: Str) -> List<Text> {
+  reply.lines().filter_map(line => {
+    ["APPROACH", name, _, _, _, _, _, reused] = line.words().list() else return none
+    "{name} {reused}"
+  })
+}
+
+test "a recheck redoes only what a new survey changes" {
+  with_server(() => {
+    plan = add("plan planned 0 0 0 0 2", "1000 0 0")
+    a = add("a drilled 20 0 0 0 2", "500 0 0")
+    _ = add("b drilled 40 0 0 0 2", "2000 0 0")
+    request = "CHECK {plan} 5 50"
+    expect reuse_in(send(request)) == ["a reused=nothing", "b reused=nothing"]
+    expect send("EXTEND {a}\n530 0 0\nEND", on: "rig") == "OK"
+    expect reuse_in(send(request)) == ["a reused=upper", "b reused=all"]
+    expect send("EXTEND {plan}\n1030 0 0\nEND") == "OK"
+    expect reuse_in(send(request)) == ["a reused=upper", "b reused=upper"]
+
+    // Another well that takes over a name doesn't inherit its answers.
+    expect send("REMOVE {a}") == "OK"
+    _ = add("a drilled 3 0 0 0 2", "500 0 0\n530 0 0")
+    expect send(request).contains("APPROACH a conflict")
+  })
+}
+
+test "checks that race with an extension see all of it or none, and later ones see it" {
+  with_server(() => {
+    plan = add("plan planned 0 100 0 0 0", "100 0 0")
+    rig = add("rig drilled 0 0 0 0 0", "100 90 90")
+    request = "CHECK {plan} 5 50"
+    requests: List<Text> = [request, "EXTEND {rig}\n110 90 90\n150 90 90\nEND", request]
+    replies = simulate(only: [], () => tasks.map_index(3, i => send(requests[i], on: "client-{i}")))
+    expect replies[1] == "OK"
+    for reply in [replies[0], replies[2]] {
+      is_before = reply.contains("clearance=36.318") and reply.contains("VERDICT clear")
+      is_after = reply.contains("clearance=-0.020") and reply.contains("VERDICT conflict")
+      expect is_before or is_after
+    }
+
+    expect send(request).contains("VERDICT conflict")
   })
 }
 

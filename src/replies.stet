@@ -33,6 +33,7 @@ pub fn approach(encounter: Encounter, criteria: Criteria) -> Text {
     "distance={units.format(encounter.distance)}",
     "depth={units.format(encounter.depth)}",
     "neighbor_depth={units.format(encounter.neighbor_depth)}",
+    "reused={encounter.reused.name}",
   ]
 
   "APPROACH {words.join(" ")}\n"

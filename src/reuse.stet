@@ -6,20 +6,30 @@
 import cores
 import lru { Lru }
 import server/config
+import ./comparison { Comparison }
 import ./conversion { Conversion }
 import ./survey { Survey }
 import ./well_path { WellPath }
 
 const max_entries = 100_000
 
-// An entry weighs as much as it has capsules, which take about 80 bytes each.
+// Each cache's entries may hold this many capsules, which take about 80 bytes each. A path counts
+// again for each comparison that shares it.
 const max_capsules = 4_000_000
 
-pub shared port Recent = Cache { conversion, keep_conversion }
+pub shared port Recent = Cache { conversion, keep_conversion, comparison, keep_comparison }
 
-pub type Cache { conversions: Lru<Text, Frozen<Conversion>> }
+// The names of a proposal and a neighbor.
+pub type Pair = (Text, Text)
 
-pub fn Cache.new() -> Cache { Cache { conversions: Lru.new(max_entries, max_capsules) } }
+pub type Cache { conversions: Lru<Text, Frozen<Conversion>>, comparisons: Lru<Pair, Comparison> }
+
+pub fn Cache.new() -> Cache {
+  Cache {
+    conversions: Lru.new(max_entries, max_capsules),
+    comparisons: Lru.new(max_entries, max_capsules),
+  }
+}
 
 fn Cache.conversion(edit self, name: Str) -> Frozen<Conversion>? { @conversions.get(name) }
 
@@ -29,7 +39,17 @@ fn Cache.keep_conversion(edit self, name: Str, take entry: Frozen<Conversion>, m
   _ = @conversions.put(name, entry, weight)
 }
 
-// Returns none if the task is canceled or past its deadline, or the server is overloaded.
+fn Cache.comparison(edit self, pair: Pair) -> Comparison? { @comparisons.get(pair) }
+
+fn Cache.keep_comparison(edit self, pair: Pair, take entry: Comparison, may_grow: Bool) {
+  weight = entry.capsule_count()
+  if not may_grow { @comparisons.shrink_before_put(weight) }
+  _ = @comparisons.put(pair, entry, weight)
+}
+
+// ## Work
+// These return none if the task is canceled or past its deadline, or the server is overloaded.
+
 pub fn path_of(name: Str, survey: Frozen<Survey>) -> Frozen<WellPath>? {
   earlier = Recent.conversion(name)
   if earlier is some(entry) and entry.survey == survey { return entry.path }
@@ -37,4 +57,16 @@ pub fn path_of(name: Str, survey: Frozen<Survey>) -> Frozen<WellPath>? {
   current = try cores.compute(() => Frozen.of(Conversion(survey, earlier)))
   Recent.keep_conversion(name, current, config.has_memory_for_growth())
   current.path
+}
+
+pub fn floor(pair: Pair, proposal: Frozen<WellPath>, neighbor: Frozen<WellPath>) -> Int? {
+  earlier = Recent.comparison(pair)
+  cores.compute(() => comparison.floor(proposal.value, neighbor.value, earlier))
+}
+
+pub fn compare(pair: Pair, proposal: Frozen<WellPath>, neighbor: Frozen<WellPath>) -> Comparison? {
+  earlier = Recent.comparison(pair)
+  current = try cores.compute(() => Comparison(proposal, neighbor, earlier))
+  Recent.keep_comparison(pair, current, config.has_memory_for_growth())
+  current
 }

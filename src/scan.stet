@@ -1,7 +1,7 @@
 // Compares a proposal with its neighbors, and reports their closest approaches as it goes.
-import cores
 import tasks
-import ./clearance { Approach }
+import ./clearance
+import ./comparison { Comparison, Reused }
 import ./geometry
 import ./reuse
 import ./state { Well }
@@ -18,6 +18,7 @@ pub data Encounter {
   distance: Int,
   depth: Int,
   neighbor_depth: Int,
+  reused: Reused,
 }
 
 // Returns a finding for each neighbor. Those within range are passed to `report`, worst first, each
@@ -42,7 +43,7 @@ pub fn run<E>(
   floors = tasks.map(
     nearby,
     max_tasks: batch_size,
-    i => before(deadline, () => tighter_floor(path, neighbors[i])),
+    i => before(deadline, () => tighter_floor(proposal.name, path, neighbors[i])),
   )
   for at, i in nearby {
     if floors[at] is some(floor) { findings[i] = :at_least(floor) }
@@ -52,7 +53,8 @@ pub fn run<E>(
   var unreported = Heap<Encounter>()
   for start in 0..queue.size by batch_size {
     batch = queue[start..].first_items(batch_size)
-    measured = tasks.map(batch, i => before(deadline, () => measure(path, neighbors[i])))
+    measured =
+      tasks.map(batch, i => before(deadline, () => measure(proposal.name, path, neighbors[i])))
     for at, i in batch {
       encounter = measured[at] else continue
       findings[i] = :measured(encounter.clearance)
@@ -89,18 +91,18 @@ fn before<T>(deadline: MonotonicTime, work: fn() -> T?) -> T? {
 
 fn path_of(well: Well) -> Frozen<WellPath>? { reuse.path_of(well.name, well.survey) }
 
-fn tighter_floor(proposal: Frozen<WellPath>, neighbor: Well) -> Int? {
-  path = try path_of(neighbor)
-  cores.compute(() => clearance.section_floor(proposal.value, path.value))
+fn tighter_floor(name: Str, path: Frozen<WellPath>, neighbor: Well) -> Int? {
+  reuse.floor((name, neighbor.name), path, try path_of(neighbor))
 }
 
-fn measure(proposal: Frozen<WellPath>, neighbor: Well) -> Encounter? {
-  path = try path_of(neighbor)
-  closest = try cores.compute(() => clearance.find_closest(proposal.value, path.value))
-  describe(neighbor.name, closest, proposal.value, path.value)
+fn measure(name: Str, path: Frozen<WellPath>, neighbor: Well) -> Encounter? {
+  neighbor_path = try path_of(neighbor)
+  compared = try reuse.compare((name, neighbor.name), path, neighbor_path)
+  describe(neighbor.name, compared, path.value, neighbor_path.value)
 }
 
-fn describe(name: Str, closest: Approach, proposal: WellPath, neighbor: WellPath) -> Encounter {
+fn describe(name: Str, compared: Comparison, proposal: WellPath, neighbor: WellPath) -> Encounter {
+  closest = compared.closest
   ours = proposal.capsules[closest.ours].chord
   theirs = neighbor.capsules[closest.theirs].chord
   (along_ours, along_theirs) = geometry.closest_fractions(ours.segment, theirs.segment)
@@ -110,6 +112,7 @@ fn describe(name: Str, closest: Approach, proposal: WellPath, neighbor: WellPath
     distance: geometry.distance(ours.segment, theirs.segment),
     depth: depth_along(ours, along_ours),
     neighbor_depth: depth_along(theirs, along_theirs),
+    reused: compared.reused,
   }
 }
 

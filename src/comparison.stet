@@ -1,0 +1,63 @@
+// A closest approach together with the paths that it's about, so that a recheck can build on it.
+import ./clearance { Approach, Settled, is_closest, keeps_away }
+import ./well_path { WellPath }
+
+// How much of an earlier comparison still held.
+pub type Reused = nothing | upper | all
+
+pub type Comparison {
+  proposal: Frozen<WellPath>,
+  neighbor: Frozen<WellPath>,
+  pub readonly closest: Approach,
+  pub readonly reused: Reused,
+}
+  claim is_closest(@closest, @proposal.value, @neighbor.value)
+
+// Searches only where the paths differ from those of `earlier`, which may be about any two wells.
+pub fn Comparison.new(
+  proposal: Frozen<WellPath>,
+  neighbor: Frozen<WellPath>,
+  earlier: Comparison? = none,
+) -> Comparison {
+  // Whatever is reused, the answer is that of a search from scratch.
+  claim result.closest == clearance.find_closest(proposal.value, neighbor.value)
+
+  if earlier is some(source) {
+    settled = source.settled_in(proposal.value, neighbor.value)
+
+    // If the closest approach was in a part that has changed, the runner-up isn't known.
+    if source.closest.ours < settled.ours and source.closest.theirs < settled.theirs {
+      if settled.ours == proposal.capsules.size and settled.theirs == neighbor.capsules.size {
+        return Comparison { proposal, neighbor, closest: source.closest, reused: :all }
+      }
+
+      closest = clearance.search_below(proposal.value, neighbor.value, settled, source.closest)
+      return Comparison { proposal, neighbor, closest, reused: :upper }
+    }
+  }
+
+  closest = clearance.find_closest(proposal.value, neighbor.value)
+  Comparison { proposal, neighbor, closest, reused: :nothing }
+}
+
+pub fn Comparison.capsule_count(self) -> Int { @proposal.capsules.size + @neighbor.capsules.size }
+
+fn Comparison.settled_in(self, proposal: WellPath, neighbor: WellPath) -> Settled {
+  Settled {
+    ours: @proposal.capsules.common_prefix(proposal.capsules).size,
+    theirs: @neighbor.capsules.common_prefix(neighbor.capsules).size,
+  }
+}
+
+// A lower bound on the clearance, which is exact if neither path has changed since `earlier`.
+pub fn floor(proposal: WellPath, neighbor: WellPath, earlier: Comparison?) -> Int {
+  claim keeps_away(proposal, neighbor, result)
+
+  if earlier is some(source)
+      and source.proposal.value == proposal
+      and source.neighbor.value == neighbor {
+    return source.closest.clearance
+  }
+
+  clearance.section_floor(proposal, neighbor)
+}
