@@ -1,0 +1,120 @@
+#!/usr/bin/env python3
+"""Runs the built server at its limits: the longest surveys, a full field and many clients."""
+import math
+import os
+import socket
+import subprocess
+import time
+from concurrent.futures import ThreadPoolExecutor
+
+PORT = int(os.environ["PORT"])
+MAX_ROWS = 10_000
+MAX_WELLS = 10_000
+
+
+class Client:
+    def __init__(self):
+        self.socket = socket.create_connection(("127.0.0.1", PORT), timeout=60)
+        self.replies = self.socket.makefile()
+
+    def read(self):
+        line = self.replies.readline()
+        assert line, "the server closed the connection"
+        return line.rstrip()
+
+    def ask(self, *lines):
+        self.socket.sendall(("\n".join(lines) + "\n").encode())
+        return self.read()
+
+    def add(self, header, rows):
+        reply = self.ask(f"ADD {header}", *rows, "END")
+        assert reply.startswith("OK "), reply
+        return reply[3:]
+
+    def listing(self, request):
+        return [self.read() for _ in range(int(self.ask(request)[3:]))]
+
+    def check(self, handle, margin, reach):
+        """Returns the fields of each approach, and the verdict's line."""
+        assert self.ask(f"CHECK {handle} {margin} {reach}").startswith("CHECKING ")
+        approaches = []
+        while (line := self.read()).startswith("APPROACH "):
+            approaches.append(dict(word.split("=") for word in line.split()[3:]))
+        return approaches, line
+
+
+def clearances(approaches):
+    return [float(approach["clearance"]) for approach in approaches]
+
+
+def longest_surveys():
+    client = Client()
+    rows = ["0 60 90"] + [f"{2 * i} 60 90" for i in range(2, MAX_ROWS + 1)]
+    plan = client.add("plan planned 7000000 500000 0 0 1", rows)
+    rig = client.add("rig drilled 7000000 500100 0 0 1", rows[:-1])
+
+    # The wells are parallel and 50 m apart, and each has almost 20 m of uncertainty at its end.
+    [first], verdict = client.check(plan, 5, 100)
+    assert 10.0 < float(first["clearance"]) < 10.1, first
+    assert verdict.startswith("VERDICT clear"), verdict
+
+    assert client.ask(f"EXTEND {rig}", rows[-1], "END") == "OK"
+    [second], _ = client.check(plan, 5, 100)
+    assert second == first | {"reused": "upper"}, second
+    assert client.listing(f"PATH {rig}")[-1] == "20000.000 7000000.000 517420.508 10000.000 20.000"
+
+    too_many = [f"{i} 0 0" for i in range(MAX_ROWS + 1)]
+    refusal = client.ask("ADD x drilled 0 0 0 0 0", *too_many, "END")
+    assert refusal == f"ERR too_many_rows limit={MAX_ROWS}", refusal
+    for handle in (plan, rig):
+        assert client.ask(f"REMOVE {handle}") == "OK"
+
+
+def add_pad(pad):
+    """Adds 100 wells of 3 km, which fan out from a ring of wellheads."""
+    client = Client()
+    handles = []
+    for slot in range(100):
+        azimuth = slot * 3.6
+        north = pad // 10 * 3000 + 60 * math.cos(math.radians(azimuth))
+        east = pad % 10 * 3000 + 60 * math.sin(math.radians(azimuth))
+        rows = [f"{30 * i} {min(max(2 * (i - 10), 0), 50)} {azimuth:.1f}" for i in range(101)]
+        handles.append(client.add(f"{pad}-{slot} drilled {north:.3f} {east:.3f} 0 0.3 2", rows))
+    return handles
+
+
+def full_field():
+    with ThreadPoolExecutor(50) as pool:
+        pads = list(pool.map(add_pad, range(MAX_WELLS // 100)))
+        checks = list(pool.map(lambda i: Client().check(pads[55][i % 5], 5, 100), range(50)))
+    for i, (approaches, verdict) in enumerate(checks):
+        assert verdict.startswith("VERDICT conflict") and verdict.endswith("unchecked=0"), verdict
+        assert clearances(approaches) == clearances(checks[i % 5][0])
+
+    client = Client()
+    assert client.ask("ADD x drilled 0 0 0 0 0", "1 0 0", "END") == "ERR too_many_wells"
+    assert len(client.listing("LIST")) == MAX_WELLS
+
+    # With this range nothing is ruled out, so it shows that ruling out lost nothing.
+    everything = clearances(client.check(pads[55][0], 5, 100_000)[0])
+    assert len(everything) == MAX_WELLS - 1 and everything == sorted(everything)
+    assert [room for room in everything if room < 100] == clearances(checks[0][0])
+
+
+def main():
+    command = [os.environ["PROGRAM"], "--listen", f"127.0.0.1:{PORT}"]
+    server = subprocess.Popen(command, stdout=subprocess.PIPE)
+    try:
+        assert server.stdout.readline().startswith(b"listening")
+        for scene in (longest_surveys, full_field):
+            started = time.monotonic()
+            scene()
+            print(f"{scene.__name__}: {time.monotonic() - started:.1f} s")
+        server.terminate()
+        assert server.wait(10) == 0
+    finally:
+        server.kill()
+
+
+if __name__ == "__main__":
+    main()
