@@ -14,3 +14,14 @@
 5. A recheck that reuses earlier work gives me the answer that a check from scratch would.
 6. I hear of the worst approach first.
 7. Once I have a handle, that well isn't lost, whatever happens to the server.
+
+## Other rules
+- A well leaves its wellhead straight down, unless its survey has a row at depth 0. It ends at its last row, and nothing is projected ahead of that.
+- A survey is refused if it has no row below depth 0, or turns by more than 179 degrees between two rows.
+- If a survey has several faults, a row that can't be read is named before one that's out of order.
+- A name is unique, and is up to 64 printable ASCII characters. So an ADD that's sent twice gets `name_taken`, and LIST has its handle.
+- A wellhead is within 100,000 km of the origin on each axis. `radius` and `growth` are from 0 to 1,000 m. A margin is at least 0, and a range is from the margin to 100 km.
+- A check sees the wells as they were when it began. With no neighbors it's clear, and says `neighbors=0`.
+- Each neighbor has one approach, its closest. Equal clearances are sent in order of name.
+- Earlier work is kept only in memory, and the least recently used is dropped. That affects speed and `reused`, and no clearance.
+- The server closes a connection after an unknown command, a line that's too long, five idle minutes, or a request that takes over a minute to arrive.
