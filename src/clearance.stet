@@ -51,14 +51,7 @@ fn nearest_sections(proposal: WellPath, neighbor: WellPath) -> (Size, Size) {
   var nearest: (Size, Size) = (0, 0)
   var least = envelope_floor(proposal.sections[0], neighbor.sections[0])
   for ours, a in proposal.sections {
-    invariant nearest.0 < proposal.sections.size and nearest.1 < neighbor.sections.size
-    invariant least == envelope_floor(proposal.sections[nearest.0], neighbor.sections[nearest.1])
-    invariant every done in proposal.sections[..ours] {
-      every b in neighbor.sections { envelope_floor(done, b) >= least }
-    }
-
     for theirs, b in neighbor.sections {
-      invariant nearest.0 < proposal.sections.size and nearest.1 < neighbor.sections.size
       invariant least == envelope_floor(proposal.sections[nearest.0], neighbor.sections[nearest.1])
       invariant every done in proposal.sections[..ours] {
         every other in neighbor.sections { envelope_floor(done, other) >= least }
@@ -155,12 +148,8 @@ pub fn search_below(
   var best = so_far
   for ours in 0..proposal.sections.size {
     invariant best.may_replace(so_far, proposal, neighbor)
-    invariant every i in 0..ours * section_size {
-      every j in 0..neighbor.capsules.size { is_unbeaten(best, proposal, neighbor, i, j) }
-    }
 
     for theirs in 0..neighbor.sections.size {
-      invariant best.may_replace(so_far, proposal, neighbor)
       invariant every i in 0..(ours + 1) * section_size {
         every j in 0..neighbor.capsules.size {
           if i < ours * section_size or j < theirs * section_size {
@@ -204,13 +193,6 @@ fn search_sections(
 
   var best = so_far
   for i in ours * section_size..proposal.section_end(ours) {
-    invariant best.may_replace(so_far, proposal, neighbor)
-    invariant every done in ours * section_size..i {
-      every j in theirs * section_size..(theirs + 1) * section_size {
-        is_unbeaten(best, proposal, neighbor, done, j)
-      }
-    }
-
     best = search_from_capsule(proposal, neighbor, i, theirs, best)
   }
 
@@ -235,7 +217,6 @@ fn search_from_capsule(
   envelope = proposal.capsules[i].envelope()
   var best = so_far
   for j in section * section_size..neighbor.section_end(section) {
-    invariant best.may_replace(so_far, proposal, neighbor)
     invariant every done in section * section_size..j {
       is_unbeaten(best, proposal, neighbor, i, done)
     }

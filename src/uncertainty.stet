@@ -27,9 +27,6 @@ pub proof fn radius_never_shrinks(
   require less.is_within(more), upper <= lower
 
   claim less.radius_at(upper) <= more.radius_at(lower)
-
-  mul_monotonic(less.per_kilometer, more.per_kilometer, upper)
-  mul_monotonic(upper, lower, more.per_kilometer)
 }
 
 expect Uncertainty { at_wellhead: 500, per_kilometer: 2000 }.radius_at(1500 * meter) == 3500

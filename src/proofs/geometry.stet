@@ -54,9 +54,6 @@ pub proof fn larger_boxes_are_no_further_apart(
     axis_gap(outer_a.low.down, outer_a.high.down, outer_b.low.down, outer_b.high.down),
     axis_gap(a.low.down, a.high.down, b.low.down, b.high.down),
   )
-  if gap_between(a, b) < gap_between(outer_a, outer_b) {
-    squares_keep_order(gap_between(a, b) + 1, gap_between(outer_a, outer_b))
-  }
 }
 
 proof fn squares_keep_order(small: Int, large: Int) {
@@ -87,8 +84,6 @@ proof fn axis_gap_is_real(
 
   claim (gap * steps) * (gap * steps) <= across * across
 
-  partway_is_between(a_from, a_to, on_a, steps)
-  partway_is_between(b_from, b_to, on_b, steps)
   squares_keep_order(gap * steps, across)
 }
 
@@ -114,8 +109,6 @@ proof fn lengths_scale(gap: Int, x: Int, y: Int, z: Int, factor: Int) {
   require gap * gap <= squared_length(x, y, z)
 
   claim (gap * factor) * (gap * factor) <= squared_length(x * factor, y * factor, z * factor)
-
-  mul_monotonic(gap * gap, squared_length(x, y, z), factor * factor)
 }
 
 proof fn slab_gap_is_real(
@@ -151,8 +144,6 @@ proof fn slab_gap_is_real(
       z,
       gap * steps,
     )
-  } else {
-    length_is_not_negative(x, y, z)
   }
 }
 
@@ -175,12 +166,8 @@ proof fn shadow_is_no_longer(
   claim shadow * shadow <= squared_length(x, y, z)
 
   cauchy_schwarz(u, v, w, x, y, z)
-  length_is_not_negative(x, y, z)
   squares_keep_order(shadow * length, u * x + v * y + w * z)
   mul_monotonic(squared_length(u, v, w), length * length, squared_length(x, y, z))
-  if shadow * shadow > squared_length(x, y, z) {
-    mul_monotonic(squared_length(x, y, z) + 1, shadow * shadow, length * length)
-  }
 }
 
 proof fn cauchy_schwarz(u: Int, v: Int, w: Int, x: Int, y: Int, z: Int) {
