@@ -7,6 +7,10 @@ import ./well_path { Capsule, Chord, Envelope, WellPath, chord_error, section_si
 
 // The room between two capsules. It's negative if they overlap.
 pub fn between(a: Capsule, b: Capsule) -> Int {
+  // Both uncertainties, both curves and the clearance all fit between the chords.
+  claim a.radius + chord_error + result + chord_error + b.radius
+    <= geometry.distance(a.chord.segment, b.chord.segment)
+
   claim result >= envelope_floor(a.envelope(), b.envelope())
   claim never panics
 

@@ -266,6 +266,14 @@ test "a line that isn't a command closes the connection" {
   })
 }
 
+test "an upload that's cut off before its END saves nothing" {
+  with_server(() => {
+    expect send("ADD a drilled 0 0 0 0 0\n100 0 0", on: "dropped") == ""
+    scenarios.close("dropped")
+    expect send("LIST") == "OK 0"
+  })
+}
+
 test "a shutdown doesn't wait for an idle client" {
   with_server(() => {
     _ = add("a drilled 0 0 0 0 0", "100 0 0")

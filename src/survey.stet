@@ -38,6 +38,12 @@ pub fn Survey.new(wellhead: Wellhead, uncertainty: Uncertainty, rows: [Row]) -> 
 
   claim if fails :depth_order(row) { is_first_out_of_order(rows, row - 1) }
 
+  // A sound survey is never refused.
+  spec is_in_order = every i in 1..rows.size { rows[i - 1].depth < rows[i].depth }
+  spec has_depth = 0 < rows.size <= max_rows and rows[rows.size - 1].depth > 0
+
+  claim if is_in_order and has_depth and find_reversal(rows) is none { succeeds }
+
   for i in 1..rows.size {
     if rows[i].depth <= rows[i - 1].depth { fail Flaw.depth_order(i + 1) }
   }
