@@ -66,6 +66,28 @@ test "the worst neighbor comes first even if many others looked likelier" {
   expect reported[0] == (2980, "short")
 }
 
+// Upright wells on a small grid often tie, and their floors are exactly their clearances.
+type Step = Int where -2 <= it <= 2
+type Pad = List<(Step, Step)> where it.size <= 20
+
+fn expect_worst_first(slots: [(Step, Step)]) {
+  proposal = well("plan", survey_at(0, 0, [(10, 0, 0)]))
+
+  // The names run backward, so that the first to be measured isn't the first to be sent.
+  neighbors = List.filled_by(slots.size, i => well("w{99 - i}", survey_at(slots[i].0, slots[i].1, [
+    (10, 0, 0),
+  ])))
+  expected = neighbors.map(neighbor => (clearance_by_every_pair(proposal, neighbor), neighbor.name))
+  (reported, _) = scan(proposal, neighbors, Criteria { margin: 0, range: 9 * meter })
+  expect reported == expected.sorted()
+}
+
+test "equal clearances go in order of name, even from different batches" {
+  expect_worst_first(List.filled(2 * batch_size + 1, (1, 0)))
+}
+
+test "a pad full of ties is reported in one order" (slots: Pad) { expect_worst_first(slots) }
+
 test "a scan that runs out of time isn't clear, though all that it measured was" {
   neighbors = List.filled_by(9, i => well("w{i}", survey_at(50 - i, 0, [(100, 0, 0)])))
   proposal = well("plan", survey_at(0, 0, [(100, 0, 0)]))
