@@ -1,6 +1,8 @@
 // These tests run the real main on a simulated network, disk and clock.
 import tasks
-import server/scenarios { checkpoint, power_loss, send_sigterm, start, write_bytes }
+import server/scenarios {
+  checkpoint, main_host, power_loss, send_sigterm, start, wait, write_bytes, write_bytes_until,
+}
 
 with scenarios
 
@@ -157,6 +159,44 @@ test "a distant well isn't ruled out if its uncertainty reaches the proposal, ev
     power_loss()
     start([])
     expect send("CHECK {plan} 0 0", on: "later") == reply
+  })
+}
+
+// Adds drilled wells in a line, 10 m apart and more. Their approaches take about 170 bytes each.
+fn add_line_of_wells(count: Int) {
+  uploads = List.filled_by(count, i => "ADD {i.zero_pad(64)} drilled {10 + i} 0 0 0 0\n1 0 0\nEND")
+  replies = write_bytes_until(
+    "planner",
+    "{uploads.join("\n")}\n",
+    1m,
+    reply => reply.bytes().count(byte => byte == '\n') == count,
+  )
+  expect replies.bytes().utf8_lossy().count("OK ") == count
+}
+
+// Waits 45 s to read a check's reply, so that a long one holds the server up past its time limit.
+fn check_slowly(request: Str) -> List<Text> {
+  main_host().pause(1s)  // so that the client has stopped listening when the reply begins
+  expect write_bytes("planner", "{request}\n", 1ms).bytes().is_empty()
+  wait(45s)
+  write_bytes("planner", "", 10s).bytes().utf8_lossy().lines().map(line => "{line}")
+}
+
+test "a check that runs out of time says unfinished, unless it has found a conflict" {
+  with_server(() => {
+    count = 900
+    add_line_of_wells(count)
+    plan = add("plan planned 0 0 0 0 0", "1 0 0")
+    for (margin, verdict, conflicts) in [(5, "unfinished", 0), (10, "conflict", 1)] {
+      lines = check_slowly("CHECK {plan} {margin} 1000")
+      reported = lines.count(line => line.starts_with("APPROACH "))
+      expect 0 < reported < count
+      expect lines.last()
+        == "VERDICT {verdict} conflict={conflicts} near={reported - conflicts} distant=0 unchecked={count - reported}"
+    }
+
+    expect send("CHECK {plan} 5 1000")
+      .ends_with("VERDICT clear conflict=0 near={count} distant=0 unchecked=0")
   })
 }
 
