@@ -174,6 +174,19 @@ fn add_line_of_wells(count: Int) {
   expect replies.bytes().utf8_lossy().count("OK ") == count
 }
 
+// A reply is held back while another request waits behind it, unless it's flushed.
+test "each line of a check goes out by itself, even with another request behind it" {
+  with_server(() => {
+    add_line_of_wells(6)
+    plan = add("plan planned 0 0 0 0 0", "1 0 0")
+    earlier = Net.write.calls.size
+    lines = send("CHECK {plan} 5 1000\nLIST").lines()
+    writes = Net.write.calls[earlier..].map(call => call.args.bytes.utf8_lossy())
+    expect lines[0].starts_with("CHECKING ") and lines[7].starts_with("VERDICT ")
+    for line in lines[..7] { expect writes.has("{line}\n") }
+  })
+}
+
 // Waits 45 s to read a check's reply, so that a long one holds the server up past its time limit.
 fn check_slowly(request: Str) -> List<Text> {
   main_host().pause(1s)  // so that the client has stopped listening when the reply begins
