@@ -1,7 +1,8 @@
 // These tests run the real main on a simulated network, disk and clock.
 import tasks
 import server/scenarios {
-  checkpoint, main_host, power_loss, send_sigterm, start, wait, write_bytes, write_bytes_until,
+  becomes_true, checkpoint, main_host, power_loss, run_command, send_sigterm, set_disk_fault, start,
+  wait, write_bytes, write_bytes_until,
 }
 
 with scenarios
@@ -305,6 +306,92 @@ test "checks that race with an extension see all of it or none, and later ones s
     }
 
     expect send(request).contains("VERDICT conflict")
+  })
+}
+
+// ## Failures
+
+type Change = add | extend | replace | remove
+
+// What a client can see of the wells, without their handles. The check has no range, so it shows
+// whether a well is ruled out by the envelope of an earlier survey.
+fn view(plan: Str, on: Str) -> Text {
+  wells = send("LIST", on).lines().filter_map(line => {
+    [_, name, kind, depth] = line.words().list() else return none
+    "{name} {kind} {depth}"
+  })
+
+  verdict = send("CHECK {plan} 0 0", on).lines().last() else ""
+  "{wells.join(", ")}: {verdict}"
+}
+
+test "whatever fails, a change is kept if it was confirmed, and is never half made" {
+  with_server(() => {
+    plan = add("plan planned 0 20 0 0 0", "10 0 0")
+    rig = add("rig drilled 0 0 5 0 0", "0 90 90\n10 90 90")
+    clear = "VERDICT clear conflict=0 near=0 distant=1 unchecked=0"
+    conflict = "VERDICT conflict conflict=1 near=0 distant=0 unchecked=0"
+    before = "plan planned 10.000, rig drilled 10.000: {clear}"
+    (request, after) = match each(Change.all) {
+      :add => (
+        "ADD new drilled 0 20 0 0 0\n7 0 0\nEND",
+        "plan planned 10.000, rig drilled 10.000, new drilled 7.000: {conflict.replace("distant=0", "distant=1")}",
+      )
+      :extend => (
+        "EXTEND {rig}\n15 90 90\n25 90 90\nEND",
+        "plan planned 10.000, rig drilled 25.000: {conflict}",
+      )
+      :replace => (
+        "REPLACE {rig} moved drilled 0 20 0 0 0\n8 0 0\nEND",
+        "plan planned 10.000, moved drilled 8.000: {conflict}",
+      )
+      :remove => ("REMOVE {rig}", "plan planned 10.000: {clear.replace("distant=1", "distant=0")}")
+    }
+
+    reply = simulate(() => send(request))
+    seen = view(plan, on: "later")
+    if reply.starts_with("OK") {
+      expect seen == after
+    } else if reply == "ERR not_saved" {
+      expect seen == before
+    } else {
+      expect reply is "" | "ERR maybe_saved" and (seen == before or seen == after)
+    }
+
+    // What a client has seen stays true, even if a failed sync left bytes that weren't on the disk.
+    expect send("EXTEND {plan}\n11 0 0\nEND", on: "later") == "OK"
+    power_loss()
+    start([])
+    expect view(plan, on: "last") == seen.replace("plan planned 10.000", "plan planned 11.000")
+  })
+}
+
+test "a full disk refuses every change, and checks go on" {
+  with_server(() => {
+    plan = add("plan planned 0 20 0 0 0", "10 0 0")
+    rig = add("rig drilled 0 0 0 0 0", "10 0 0")
+    before = view(plan, on: "planner")
+    set_disk_fault(:full)
+    for request in [
+      "ADD new drilled 0 20 0 0 0\n7 0 0\nEND",
+      "EXTEND {rig}\n15 0 0\nEND",
+      "REPLACE {rig} rig drilled 0 20 0 0 0\n8 0 0\nEND",
+      "REMOVE {rig}",
+    ] {
+      expect send(request) == "ERR not_saved"
+      expect view(plan, on: "planner") == before
+    }
+
+    set_disk_fault(:ok)
+    expect becomes_true(1m, () => send("EXTEND {rig}\n15 0 0\nEND") == "OK")
+  })
+}
+
+test "a server that's told it has wells won't start without them, and call everything clear" {
+  scenarios.run(main, autostart: false, settings: ["DATA_THERE=1"], () => {
+    run = run_command("--listen 127.0.0.1:8090")
+    expect run.exit_code == 2 and run.stdout == ""
+    expect run.stderr.contains("DATA_THERE")
   })
 }
 
