@@ -248,6 +248,16 @@ test "a neighbor that drills on toward a clear proposal turns it into a conflict
   })
 }
 
+test "a well that drills straight on is a conflict once its uncertainty reaches the proposal" {
+  with_server(() => {
+    plan = add("plan planned 0 100 0 0 0", "2000 0 0")
+    rig = add("rig drilled 0 0 0 0 50", "1000 0 0")
+    expect send("CHECK {plan} 5 5").contains("VERDICT clear")
+    expect send("EXTEND {rig}\n2000 0 0\nEND") == "OK"
+    expect send("CHECK {plan} 5 5").contains("APPROACH rig conflict clearance=-0.020")
+  })
+}
+
 test "when clients extend a well at once, no confirmed row is lost" {
   with_server(() => {
     a = add("a drilled 0 0 0 0 0", "1 0 0")
