@@ -1,9 +1,11 @@
 // Converts a survey to a path by minimum curvature, which joins each row to the next by an arc.
+part proofs/conversion
+
 import vectors { Vec3 }
 import ./geometry { Point, Segment }
 import ./survey { Row, Survey, Wellhead, row_above, turn_between }
 import ./units { meter }
-import ./well_path { Chord, WellPath }
+import ./well_path { Capsule, Chord, WellPath }
 
 // A capsule has one radius, so a longer one would overstate the uncertainty at its top.
 const max_chord_length = 5 * meter
@@ -19,21 +21,36 @@ pub type Conversion {
   pub readonly path: Frozen<WellPath>,
   stations: List<Station>,
 }
+  // Whatever was reused, the path is the one that its survey gives from scratch.
+  claim is_path_of(@path.value, @survey.value)
+  claim @stations.size == @survey.rows.size
+  claim every i, station in @stations { station.ends(@survey.wellhead, @survey.rows[..i + 1]) }
 
 // Keeps the chords of `earlier` down to the first row that differs, and works out only the rest.
 pub fn Conversion.new(survey: Frozen<Survey>, earlier: Frozen<Conversion>? = none) -> Conversion {
+  claim result.survey.value == survey.value
+
   var stations = List<Station>(), chords = List<Chord>()
   if earlier is some(source) {
     stations = source.unchanged_stations(survey.value)
     if stations.last() is some(last) {
+      proof upper_course_is_kept(survey.wellhead, source.survey.rows, stations.size)
       chords = source.path.capsules[..last.chord_count].map(capsule => capsule.chord)
     }
   }
 
   var position = stations.last()?.position else Vec3<F64>.zero()
   for i in stations.size..survey.rows.size {
-    upper = row_above(survey.rows, i)
-    position = add_leg(edit chords, survey.wellhead, position, upper, survey.rows[i])
+    invariant stations.size == i
+    invariant chords == course(survey.wellhead, survey.rows[..i]).chords
+    invariant identical(position, course(survey.wellhead, survey.rows[..i]).end)
+    invariant every done, station in stations {
+      station.ends(survey.wellhead, survey.rows[..done + 1])
+    }
+
+    leg = leg_between(survey.wellhead, position, row_above(survey.rows, i), survey.rows[i])
+    chords.extend(leg.chords)
+    position = leg.end
     stations.push(Station { position, chord_count: chords.size })
   }
 
@@ -45,17 +62,15 @@ fn Conversion.unchanged_stations(self, survey: Survey) -> List<Station> {
   @stations[..@survey.rows.common_prefix(survey.rows).size]
 }
 
-// Adds the chords between two rows, and returns where they end. Positions are measured from the
-// wellhead, and aren't rounded, so that rounding doesn't add up along the well.
-fn add_leg(
-  edit chords: List<Chord>,
-  wellhead: Wellhead,
-  start: Vec3<F64>,
-  upper: Row,
-  lower: Row,
-) -> Vec3<F64> {
+// The chords between two rows, and where they end. Positions are measured from the wellhead, and
+// aren't rounded, so that rounding doesn't add up along the well.
+type Leg { chords: List<Chord>, end: Vec3<F64> }
+
+fn leg_between(wellhead: Wellhead, start: Vec3<F64>, upper: Row, lower: Row) -> Leg {
   length = lower.depth - upper.depth
-  if length == 0 { return start }  // A row at depth 0 only sets the first direction.
+
+  // A row at depth 0 only sets the first direction.
+  if length == 0 { return Leg { chords: [], end: start } }
 
   arc = Arc {
     from: upper.direction(),
@@ -65,7 +80,8 @@ fn add_leg(
   }
 
   count = length.ceil_div(arc.chord_length())
-  var position = start, top = upper.depth
+  var chords = List<Chord>(), position = start, top = upper.depth
+  chords.reserve(count)
   for number in 1..=count {
     along = length * number / count
     next = start + arc.offset_at(along)
@@ -80,7 +96,7 @@ fn add_leg(
     top = bottom
   }
 
-  position
+  Leg { chords, end: position }
 }
 
 type Arc { from: Vec3<F64>, to: Vec3<F64>, turn: F64, length: Int }
@@ -115,4 +131,28 @@ fn place(wellhead: Wellhead, position: Vec3<F64>) -> Point {
 
 fn rounded(length: F64) -> Int {
   length.round().to_int() else panic("a well's lengths are finite")
+}
+
+// ## What a survey means
+// Claims use these to speak of a survey's own path, whichever cache or conversion one came from.
+
+pub spec fn is_path_of(path: WellPath, survey: Survey) -> Bool {
+  path.capsules == capsules_of(survey)
+}
+
+// Only the radii depend on the uncertainty.
+pub spec fn capsules_of(survey: Survey) -> [Capsule] {
+  course(survey.wellhead, survey.rows).chords
+    .map(chord => Capsule { chord, radius: survey.uncertainty.radius_at(chord.bottom) })
+}
+
+spec data Course { chords: List<Chord>, end: Vec3<F64> }
+
+// The legs down to each row in turn, each starting where the last one ended.
+spec fn course(wellhead: Wellhead, rows: [Row]) -> Course {
+  lower = rows.last() else return Course { chords: [], end: Vec3<F64>.zero() }
+  above = course(wellhead, rows[..rows.size - 1])
+  upper = rows.get(rows.size - 2) else Row { depth: 0, inclination: 0, azimuth: 0 }
+  leg = leg_if_any(wellhead, above.end, upper, lower) else return above
+  Course { chords: above.chords + leg.chords, end: leg.end }
 }

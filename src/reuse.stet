@@ -6,8 +6,9 @@
 import cores
 import lru { Lru }
 import server/config
+import ./clearance { is_closest, keeps_away }
 import ./comparison { Comparison }
-import ./conversion { Conversion }
+import ./conversion { Conversion, is_path_of }
 import ./survey { Survey }
 import ./well_path { WellPath }
 
@@ -49,8 +50,11 @@ fn Cache.keep_comparison(edit self, pair: Pair, take entry: Comparison, may_grow
 
 // ## Work
 // These return none if the task is canceled or past its deadline, or the server is overloaded.
+// Their claims hold whatever is in the cache.
 
 pub fn path_of(name: Str, survey: Frozen<Survey>) -> Frozen<WellPath>? {
+  claim if result is some(path) { is_path_of(path.value, survey.value) }
+
   earlier = Recent.conversion(name)
   if earlier is some(entry) and entry.survey == survey { return entry.path }
 
@@ -60,11 +64,15 @@ pub fn path_of(name: Str, survey: Frozen<Survey>) -> Frozen<WellPath>? {
 }
 
 pub fn floor(pair: Pair, proposal: Frozen<WellPath>, neighbor: Frozen<WellPath>) -> Int? {
+  claim if result is some(least) { keeps_away(proposal.value, neighbor.value, least) }
+
   earlier = Recent.comparison(pair)
   cores.compute(() => comparison.floor(proposal.value, neighbor.value, earlier))
 }
 
 pub fn compare(pair: Pair, proposal: Frozen<WellPath>, neighbor: Frozen<WellPath>) -> Comparison? {
+  claim if result is some(found) { is_closest(found.closest, proposal.value, neighbor.value) }
+
   earlier = Recent.comparison(pair)
   current = try cores.compute(() => Comparison(proposal, neighbor, earlier))
   Recent.keep_comparison(pair, current, config.has_memory_for_growth())

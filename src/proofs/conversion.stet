@@ -1,0 +1,20 @@
+part of conversion
+
+// To a proof this is none where `leg_between` would panic, so that `course` always has a value.
+fn leg_if_any(wellhead: Wellhead, start: Vec3<F64>, upper: Row, lower: Row) -> Leg? {
+  leg_between(wellhead, start, upper, lower)
+}
+
+spec fn Station.ends(self, wellhead: Wellhead, rows: [Row]) -> Bool {
+  identical(@position, course(wellhead, rows).end)
+    and @chord_count == course(wellhead, rows).chords.size
+}
+
+// Deeper rows only add chords.
+proof fn upper_course_is_kept(wellhead: Wellhead, rows: [Row], count: Int) {
+  require 0 <= count <= rows.size
+
+  claim course(wellhead, rows[..count]).chords.is_prefix_of(course(wellhead, rows).chords)
+
+  if count < rows.size { upper_course_is_kept(wellhead, rows[..rows.size - 1], count) }
+}
