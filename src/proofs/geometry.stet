@@ -8,7 +8,7 @@ spec fn partway(from: Int, to: Int, step: Int, steps: Int) -> Int {
 spec fn squared_length(x: Int, y: Int, z: Int) -> Int { x * x + y * y + z * z }
 
 // Whether the points `on_a / steps` along `a` and `on_b / steps` along `b` are `gap` or more apart.
-spec fn are_apart(a: Segment, b: Segment, on_a: Int, on_b: Int, steps: Int, gap: Int) -> Bool {
+pub spec fn are_apart(a: Segment, b: Segment, on_a: Int, on_b: Int, steps: Int, gap: Int) -> Bool {
   (gap * steps) * (gap * steps) <= squared_length(
     partway(b.from.north, b.to.north, on_b, steps) - partway(a.from.north, a.to.north, on_a, steps),
     partway(b.from.east, b.to.east, on_b, steps) - partway(a.from.east, a.to.east, on_a, steps),
@@ -30,6 +30,23 @@ pub proof fn distance_is_never_overstated(
 
   box_gap_is_real(a, b, on_a, on_b, steps)
   slab_gap_is_real(separating_direction(a, b), a, b, on_a, on_b, steps)
+}
+
+pub proof fn any_smaller_gap_is_real(
+  a: Segment,
+  b: Segment,
+  on_a: Int,
+  on_b: Int,
+  steps: Int,
+  gap: Int,
+) {
+  require 0 <= on_a <= steps, 0 <= on_b <= steps, 0 <= gap <= distance(a, b)
+
+  claim are_apart(a, b, on_a, on_b, steps, gap)
+
+  distance_is_never_overstated(a, b, on_a, on_b, steps)
+  mul_monotonic(gap, distance(a, b), steps)
+  squares_keep_order(gap * steps, distance(a, b) * steps)
 }
 
 pub proof fn larger_boxes_are_no_further_apart(

@@ -1,0 +1,84 @@
+// The room between two surveys, as claims speak of it. Nothing here runs, so it has no shortcuts:
+// it takes every pair of capsules, with no envelopes and no cache.
+import ./clearance { between }
+import ./conversion { capsules_of }
+import ./geometry
+import ./survey { Survey }
+import ./uncertainty
+import ./well_path { Capsule, chord_error }
+
+pub spec fn has_room(proposal: Survey, neighbor: Survey, least: Int) -> Bool {
+  every ours in capsules_of(proposal) {
+    every theirs in capsules_of(neighbor) { between(ours, theirs) >= least }
+  }
+}
+
+pub spec fn is_clearance(proposal: Survey, neighbor: Survey, room: Int) -> Bool {
+  has_room(proposal, neighbor, room) and any ours in capsules_of(proposal) {
+    any theirs in capsules_of(neighbor) { between(ours, theirs) == room }
+  }
+}
+
+// The room is really there. Any point of one well's chords is far enough from any point of the
+// other's to fit it in, along with both uncertainties and both curves.
+pub proof fn room_is_real(
+  proposal: Survey,
+  neighbor: Survey,
+  least: Size,
+  ours: Capsule,
+  theirs: Capsule,
+  on_ours: Int,
+  on_theirs: Int,
+  steps: Int,
+) {
+  require has_room(proposal, neighbor, least)
+  require capsules_of(proposal).has(ours), capsules_of(neighbor).has(theirs)
+  require 0 <= on_ours <= steps, 0 <= on_theirs <= steps
+
+  spec (a, b) = (ours.chord.segment, theirs.chord.segment)
+  spec gap = proposal.uncertainty.radius_at(ours.chord.bottom)
+    + chord_error
+    + least
+    + chord_error
+    + neighbor.uncertainty.radius_at(theirs.chord.bottom)
+
+  claim geometry.are_apart(a, b, on_ours, on_theirs, steps, gap)
+
+  geometry.any_smaller_gap_is_real(a, b, on_ours, on_theirs, steps, gap)
+}
+
+spec fn is_no_surer(more: Survey, less: Survey) -> Bool {
+  more.wellhead == less.wellhead
+    and more.rows == less.rows
+    and less.uncertainty.is_within(more.uncertainty)
+}
+
+// Greater uncertainty, in either survey or both, never improves their clearance.
+pub proof fn less_sure_surveys_have_no_more_room(
+  sure: (Survey, Survey),
+  unsure: (Survey, Survey),
+  sure_room: Int,
+  unsure_room: Int,
+) {
+  require is_no_surer(unsure.0, sure.0), is_no_surer(unsure.1, sure.1)
+  require is_clearance(sure.0, sure.1, sure_room), is_clearance(unsure.0, unsure.1, unsure_room)
+
+  claim unsure_room <= sure_room
+
+  capsules_only_widen(sure.0, unsure.0)
+  capsules_only_widen(sure.1, unsure.1)
+}
+
+proof fn capsules_only_widen(sure: Survey, unsure: Survey) {
+  require is_no_surer(unsure, sure)
+
+  claim capsules_of(unsure).size == capsules_of(sure).size
+  claim every i, capsule in capsules_of(sure) {
+    capsules_of(unsure)[i].chord == capsule.chord
+      and capsules_of(unsure)[i].radius >= capsule.radius
+  } by {
+    uncertainty.radius_never_shrinks(
+      sure.uncertainty, unsure.uncertainty, capsule.chord.bottom, capsule.chord.bottom,
+    )
+  }
+}
