@@ -153,6 +153,9 @@ spec fn course(wellhead: Wellhead, rows: [Row]) -> Course {
   lower = rows.last() else return Course { chords: [], end: Vec3<F64>.zero() }
   above = course(wellhead, rows[..rows.size - 1])
   upper = rows.get(rows.size - 2) else Row { depth: 0, inclination: 0, azimuth: 0 }
-  leg = leg_if_any(wellhead, above.end, upper, lower) else return above
+
+  // Such a survey has no conversion, but a spec function needs a value for every input.
+  if not (leg_between(wellhead, above.end, upper, lower) returns _) { return above }
+  leg = leg_between(wellhead, above.end, upper, lower)
   Course { chords: above.chords + leg.chords, end: leg.end }
 }

@@ -4,15 +4,15 @@ import server/saved_state { Tx }
 import ./protocol { Upload }
 import ./refusal { Refusal }
 import ./reuse
-import ./state { database, State, Well }
+import ./state { database, Converted, State }
 import ./survey { Row }
 
 // Returns the new well's handle.
 pub fn add_well(upload: Upload) -> Text {
-  well = well_from(upload)
+  converted = convert(upload)
   change((state, tx) => {
     handle = tx.new_id()
-    state.add(handle, well)
+    state.add(handle, converted)
     handle
   })
 }
@@ -23,10 +23,11 @@ pub fn extend_well(handle: Str, rows: [Row]) {
   loop {
     earlier = database.state().well(handle)
     longer = earlier.survey.extended(rows) catch flaw { fail Refusal.flawed(flaw) }
-    well = well_from(Upload { name: earlier.name, kind: earlier.kind, survey: Frozen.of(longer) })
+    converted =
+      convert(Upload { name: earlier.name, kind: earlier.kind, survey: Frozen.of(longer) })
     was_saved = change((state, _) => {
       if state.well(handle) != earlier { return false }
-      state.replace(handle, well)
+      state.replace(handle, converted)
       true
     })
 
@@ -35,15 +36,15 @@ pub fn extend_well(handle: Str, rows: [Row]) {
 }
 
 pub fn replace_well(handle: Str, upload: Upload) {
-  well = well_from(upload)
-  change((state, _) => state.replace(handle, well))
+  converted = convert(upload)
+  change((state, _) => state.replace(handle, converted))
 }
 
 pub fn remove_well(handle: Str) { change((state, _) => state.remove(handle)) }
 
-fn well_from(upload: Upload) -> Well {
+fn convert(upload: Upload) -> Converted {
   path = reuse.path_of(upload.name, upload.survey) else fail Refusal.busy
-  Well { name: upload.name, kind: upload.kind, survey: upload.survey, envelope: path.envelope }
+  Converted(upload.name, upload.kind, upload.survey, path.value)
 }
 
 type Outcome<T: Copy + Owned> = saved(T) | refused(Refusal)
@@ -53,6 +54,9 @@ fn change<T: Copy + Owned>(
   apply: pure fn(edit State, edit Tx) -> T fails Refusal uses nothing,
 ) -> T {
   outcome = database.change(rules.no_caller(), (state, tx) => {
+    // No change saves a well whose envelope leaves out any of its survey.
+    claim if (old state).is_valid() { state.is_valid() }
+
     Outcome<T>.saved(apply(edit state, edit tx)) catch refusal {
       tx.rollback()
       Outcome<T>.refused(refusal)

@@ -8,9 +8,13 @@ import system
 import tasks
 import server/listener
 import server/saved_state
+import ./edits
 import ./reuse { Cache, Recent }
 import ./state { database }
 import ./talk
+
+// Every change to the wells goes through the function that proves their envelopes right.
+claim never uses saved_state.Database.change except [edits.change]
 
 data Options is cli.Cli {
   listen: net.Address,  // where clients connect

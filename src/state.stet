@@ -1,9 +1,10 @@
 // The saved wells.
 import server/saved_state
 import server/store
+import ./conversion { capsules_of, is_path_of }
 import ./refusal { Refusal }
 import ./survey { Survey }
-import ./well_path { Envelope }
+import ./well_path { Envelope, WellPath }
 
 const max_wells = 10_000
 
@@ -13,6 +14,24 @@ pub type Kind = drilled | planned
 // The envelope of the survey's path is saved, so that a distant well is ruled out without being
 // converted. A release that changes how paths or radii are worked out has to work it out again.
 pub data Well { name: Text, kind: Kind, survey: Frozen<Survey>, envelope: Envelope }
+
+// Whether it's safe to rule this well out by its envelope.
+pub spec fn Well.is_enclosed(self) -> Bool {
+  opaque
+
+  every capsule in capsules_of(@survey.value) { @envelope.encloses(capsule) }
+}
+
+// A well that's ready to save. If Well had this claim, the store would test it by converting every
+// survey at startup.
+pub type Converted { pub readonly well: Well }
+  claim @well.is_enclosed()
+
+pub fn Converted.new(name: Str, kind: Kind, survey: Frozen<Survey>, path: WellPath) -> Converted {
+  proved require is_path_of(path, survey.value)
+
+  Converted { well: Well { name, kind, survey, envelope: path.envelope } }
+}
 
 data WellIndexes { name: store.Index<Text> }
 
@@ -32,6 +51,14 @@ pub State is saved_state.Stored {
   fn rules(_before: State, _after: State, edit _tx: saved_state.Tx) {}
 }
 
+pub spec fn State.is_valid(self) -> Bool {
+  every handle: Text {
+    if @wells.row(handle) is some(well) { well.is_enclosed() }
+  }
+}
+
+pub proof fn new_state_is_valid() { claim State {}.is_valid() }
+
 pub fn State.well(self, handle: Str) -> Well fails Refusal {
   @wells.get(handle) else fail Refusal.unknown_handle
 }
@@ -47,13 +74,15 @@ pub fn State.neighbors_of(self, handle: Str) -> List<Well> {
   })
 }
 
-pub fn State.add(edit self, handle: Str, well: Well) fails Refusal {
+pub fn State.add(edit self, handle: Str, converted: Converted) fails Refusal {
+  well = converted.well
   if @wells.has_conflict(handle, well) { fail Refusal.name_taken }
   if @wells.size() >= max_wells { fail Refusal.too_many_wells }
   @wells.insert(handle, well)
 }
 
-pub fn State.replace(edit self, handle: Str, well: Well) fails Refusal {
+pub fn State.replace(edit self, handle: Str, converted: Converted) fails Refusal {
+  well = converted.well
   if not @wells.has(handle) { fail Refusal.unknown_handle }
   if @wells.has_conflict(handle, well) { fail Refusal.name_taken }
   @wells.put(handle, well)

@@ -1,10 +1,5 @@
 part of conversion
 
-// To a proof this is none where `leg_between` would panic, so that `course` always has a value.
-fn leg_if_any(wellhead: Wellhead, start: Vec3<F64>, upper: Row, lower: Row) -> Leg? {
-  leg_between(wellhead, start, upper, lower)
-}
-
 spec fn Station.ends(self, wellhead: Wellhead, rows: [Row]) -> Bool {
   identical(@position, course(wellhead, rows).end)
     and @chord_count == course(wellhead, rows).chords.size
