@@ -16,6 +16,9 @@ import ./talk
 // Every change to the wells goes through the function that proves their envelopes right.
 claim never uses saved_state.Database.change except [edits.change]
 
+// A well is only removed by a REMOVE.
+claim never uses state.State.remove except [edits.remove_well]
+
 data Options is cli.Cli {
   listen: net.Address,  // where clients connect
   data: cli.File?,      // the folder that holds the wells (data by default)

@@ -60,6 +60,12 @@ pub spec fn State.is_valid(self) -> Bool {
 pub proof fn new_state_is_valid() { claim State {}.is_valid() }
 
 pub fn State.well(self, handle: Str) -> Well fails Refusal {
+  claim if @wells.row(handle) is some(well) {
+    succeeds and result == well
+  } else {
+    fails :unknown_handle
+  }
+
   @wells.get(handle) else fail Refusal.unknown_handle
 }
 
@@ -67,6 +73,18 @@ pub fn State.well(self, handle: Str) -> Well fails Refusal {
 pub fn State.all_wells(self) -> List<(Text, Well)> { @wells.all().to_list() }
 
 pub fn State.neighbors_of(self, handle: Str) -> List<Well> {
+  // No drilled well is left out, and nothing else is taken for a neighbor.
+  claim every other: Text {
+    if @wells.row(other) is some(well) and other != handle and well.kind is :drilled {
+      result.has(well)
+    }
+  }
+
+  claim every well in result {
+    well.kind is :drilled
+      and any entry in @wells.entries() { entry.0 != handle and entry.1 == well }
+  }
+
   @all_wells().filter_map(((other, well)) => if other != handle and well.kind is :drilled {
     well
   } else {
@@ -74,7 +92,17 @@ pub fn State.neighbors_of(self, handle: Str) -> List<Well> {
   })
 }
 
+// ## Changes
+// Each leaves all other wells as they were, and changes nothing if it's refused.
+
 pub fn State.add(edit self, handle: Str, converted: Converted) fails Refusal {
+  claim if succeeds {
+    (old @wells).row(handle) is none and @wells.row(handle) == converted.well
+  }
+
+  claim @wells.differs_only_at(old @wells, handle)
+  claim if fails { identical(self, old self) }
+
   well = converted.well
   if @wells.has_conflict(handle, well) { fail Refusal.name_taken }
   if @wells.size() >= max_wells { fail Refusal.too_many_wells }
@@ -82,6 +110,13 @@ pub fn State.add(edit self, handle: Str, converted: Converted) fails Refusal {
 }
 
 pub fn State.replace(edit self, handle: Str, converted: Converted) fails Refusal {
+  claim if succeeds {
+    (old @wells).row(handle) is not none and @wells.row(handle) == converted.well
+  }
+
+  claim @wells.differs_only_at(old @wells, handle)
+  claim if fails { identical(self, old self) }
+
   well = converted.well
   if not @wells.has(handle) { fail Refusal.unknown_handle }
   if @wells.has_conflict(handle, well) { fail Refusal.name_taken }
@@ -89,6 +124,10 @@ pub fn State.replace(edit self, handle: Str, converted: Converted) fails Refusal
 }
 
 pub fn State.remove(edit self, handle: Str) fails Refusal {
+  claim if succeeds { @wells.row(handle) is none }
+  claim @wells.differs_only_at(old @wells, handle)
+  claim if fails { identical(self, old self) }
+
   if not @wells.has(handle) { fail Refusal.unknown_handle }
   @wells.remove(handle)
 }
