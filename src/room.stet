@@ -8,12 +8,16 @@ import ./uncertainty
 import ./well_path { Capsule, chord_error }
 
 pub spec fn has_room(proposal: Survey, neighbor: Survey, least: Int) -> Bool {
+  opaque
+
   every ours in capsules_of(proposal) {
     every theirs in capsules_of(neighbor) { between(ours, theirs) >= least }
   }
 }
 
 pub spec fn is_clearance(proposal: Survey, neighbor: Survey, room: Int) -> Bool {
+  opaque
+
   has_room(proposal, neighbor, room) and any ours in capsules_of(proposal) {
     any theirs in capsules_of(neighbor) { between(ours, theirs) == room }
   }

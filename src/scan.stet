@@ -1,9 +1,13 @@
 // Compares a proposal with its neighbors, and reports their closest approaches as it goes.
+part proofs/scan
+
 import tasks
 import ./clearance
 import ./comparison { Comparison, Reused }
+import ./conversion { is_path_of }
 import ./geometry
 import ./reuse
+import ./room { has_room, is_clearance }
 import ./state { Well }
 import ./verdict { Criteria, Finding }
 import ./well_path { Chord, WellPath }
@@ -32,51 +36,158 @@ pub fn run<E>(
 ) -> List<Finding> fails E {
   claim if succeeds { result.size == neighbors.size }
 
+  // Each finding is true of its own neighbor, however little time there was.
+  claim if succeeds and are_enclosed(proposal, neighbors) { are_true(result, proposal, neighbors) }
+
+  // No part of a clear proposal comes within the margin of any part of any neighbor.
+  claim if succeeds and are_enclosed(proposal, neighbors) and criteria.verdict(result) is :clear {
+    every neighbor in neighbors {
+      has_room(proposal.survey.value, neighbor.survey.value, criteria.margin)
+    }
+  }
+
   deadline = Clock.monotonic() + time_limit
   var findings = neighbors.map(
     neighbor => Finding.at_least(clearance.envelope_floor(proposal.envelope, neighbor.envelope))
   )
+  proof envelopes_leave_room(proposal, neighbors)
+
   path = before(deadline, () => path_of(proposal)) else return findings
 
-  // Sections rule out more neighbors than whole envelopes do, and rank the rest better.
+  tighten_floors(proposal, path, neighbors, edit findings, criteria, deadline)
+  measure_suspects(proposal, path, neighbors, edit findings, criteria, deadline, report)
+  findings
+}
+
+// Sections rule out more neighbors than whole envelopes do, and rank the rest better.
+fn tighten_floors(
+  proposal: Well,
+  path: Frozen<WellPath>,
+  neighbors: [Well],
+  edit findings: List<Finding>,
+  criteria: Criteria,
+  deadline: MonotonicTime,
+) {
+  proved require is_path_of(path.value, proposal.survey.value), findings.size == neighbors.size
+
+  claim findings.size == neighbors.size
+  claim if are_true(old findings, proposal, neighbors) { are_true(findings, proposal, neighbors) }
+
   nearby = suspects(findings, criteria)
   floors = tasks.map(
     nearby,
     max_tasks: batch_size,
-    i => before(deadline, () => tighter_floor(proposal.name, path, neighbors[i])),
+    suspect => before(deadline, () => tighter_floor(proposal, path, neighbors[suspect.index])),
   )
-  for at, i in nearby {
-    if floors[at] is some(floor) { findings[i] = :at_least(floor) }
+  prove every at, suspect in nearby {
+    if floors[at] is some(floor) {
+      has_room(proposal.survey.value, neighbors[suspect.index].survey.value, floor)
+    }
   }
+
+  for at, suspect in nearby {
+    invariant findings.size == neighbors.size
+    invariant if are_true(old findings, proposal, neighbors) {
+      are_true(findings, proposal, neighbors)
+    }
+
+    if floors[at] is some(floor) { findings[suspect.index] = :at_least(floor) }
+  }
+}
+
+fn measure_suspects<E>(
+  proposal: Well,
+  path: Frozen<WellPath>,
+  neighbors: [Well],
+  edit findings: List<Finding>,
+  criteria: Criteria,
+  deadline: MonotonicTime,
+  report: fn(Encounter) fails E,
+) fails E {
+  proved require is_path_of(path.value, proposal.survey.value), findings.size == neighbors.size
+
+  claim findings.size == neighbors.size
+  claim if are_true(old findings, proposal, neighbors) { are_true(findings, proposal, neighbors) }
 
   queue = suspects(findings, criteria)
   var unreported = Heap<Encounter>()
   for start in 0..queue.size by batch_size {
-    batch = queue[start..].first_items(batch_size)
-    measured =
-      tasks.map(batch, i => before(deadline, () => measure(proposal.name, path, neighbors[i])))
-    for at, i in batch {
-      encounter = measured[at] else continue
-      findings[i] = :measured(encounter.clearance)
-      if criteria.standing(findings[i]) is not :distant { unreported.push(encounter, is_worse) }
+    invariant findings.size == neighbors.size
+    invariant if are_true(old findings, proposal, neighbors) {
+      are_true(findings, proposal, neighbors)
     }
 
-    next_floor = queue.get(start + batch_size).map(i => findings[i].floor()) else Int.max_value()
+    batch = queue[start..].first_items(batch_size)
+    measured = measure_batch(proposal, path, neighbors, batch, deadline)
+    for at, suspect in batch {
+      invariant findings.size == neighbors.size
+      invariant if are_true(old findings, proposal, neighbors) {
+        are_true(findings, proposal, neighbors)
+      }
+
+      encounter = measured[at] else continue
+      finding = Finding.measured(encounter.clearance)
+      findings[suspect.index] = finding
+      if criteria.standing(finding) is not :distant { unreported.push(encounter, is_worse) }
+    }
+
+    next_floor = queue.get(start + batch_size)?.floor else Int.max_value()
     while unreported.peek() is some(worst) and worst.clearance < next_floor {
       report(worst)
       unreported.pop(is_worse)
     }
   }
-
-  findings
 }
 
-// The indexes of the neighbors that haven't been ruled out, with the likeliest problems first.
-fn suspects(findings: [Finding], criteria: Criteria) -> List<Int> {
+fn measure_batch(
+  proposal: Well,
+  path: Frozen<WellPath>,
+  neighbors: [Well],
+  batch: [Suspect],
+  deadline: MonotonicTime,
+) -> List<Encounter?> {
+  proved require is_path_of(path.value, proposal.survey.value)
+  proved require every suspect in batch { suspect.index < neighbors.size }
+
+  claim result.size == batch.size
+  claim every at, suspect in batch {
+    if result[at] is some(found) { found.is_with(proposal, neighbors[suspect.index]) }
+  }
+
+  tasks.map(
+    batch,
+    suspect => before(deadline, () => measure(proposal, path, neighbors[suspect.index])),
+  )
+}
+
+spec fn Encounter.is_with(self, proposal: Well, neighbor: Well) -> Bool {
+  @neighbor == neighbor.name
+    and is_clearance(proposal.survey.value, neighbor.survey.value, @clearance)
+}
+
+pub spec fn are_enclosed(proposal: Well, neighbors: [Well]) -> Bool {
+  proposal.is_enclosed() and every neighbor in neighbors { neighbor.is_enclosed() }
+}
+
+spec fn are_true(findings: [Finding], proposal: Well, neighbors: [Well]) -> Bool {
+  findings.size == neighbors.size and every i, neighbor in neighbors {
+    findings[i].is_true_of(proposal.survey.value, neighbor.survey.value)
+  }
+}
+
+// A neighbor that hasn't been ruled out, and the least clearance that it could have.
+data Suspect { index: Size, floor: Int }
+
+// The likeliest problems come first.
+fn suspects(findings: [Finding], criteria: Criteria) -> List<Suspect> {
+  claim every suspect in result {
+    suspect.index < findings.size and suspect.floor == findings[suspect.index].floor()
+  }
+
   List
-    .filled_by(findings.size, i => Int(i))
-    .filter(i => criteria.standing(findings[i]) is :unchecked)
-    .sorted_by(i => findings[i].floor())
+    .filled_by(findings.size, index => Suspect { index, floor: findings[index].floor() })
+    .filter(suspect => criteria.standing(findings[suspect.index]) is :unchecked)
+    .sorted_by(suspect => suspect.floor)
 }
 
 fn is_worse(a: Encounter, b: Encounter) -> Bool {
@@ -91,13 +202,21 @@ fn before<T>(deadline: MonotonicTime, work: fn() -> T?) -> T? {
 
 fn path_of(well: Well) -> Frozen<WellPath>? { reuse.path_of(well.name, well.survey) }
 
-fn tighter_floor(name: Str, path: Frozen<WellPath>, neighbor: Well) -> Int? {
-  reuse.floor((name, neighbor.name), path, try path_of(neighbor))
+fn tighter_floor(proposal: Well, path: Frozen<WellPath>, neighbor: Well) -> Int? {
+  claim if is_path_of(path.value, proposal.survey.value) and result is some(floor) {
+    has_room(proposal.survey.value, neighbor.survey.value, floor)
+  }
+
+  reuse.floor((proposal.name, neighbor.name), path, try path_of(neighbor))
 }
 
-fn measure(name: Str, path: Frozen<WellPath>, neighbor: Well) -> Encounter? {
+fn measure(proposal: Well, path: Frozen<WellPath>, neighbor: Well) -> Encounter? {
+  claim if is_path_of(path.value, proposal.survey.value) and result is some(found) {
+    found.is_with(proposal, neighbor)
+  }
+
   neighbor_path = try path_of(neighbor)
-  compared = try reuse.compare((name, neighbor.name), path, neighbor_path)
+  compared = try reuse.compare((proposal.name, neighbor.name), path, neighbor_path)
   describe(neighbor.name, compared, path.value, neighbor_path.value)
 }
 

@@ -1,7 +1,7 @@
 // Decides whether a proposal is clear, from what a check has learned about each neighbor.
-import ./clearance { keeps_away }
+import ./room { has_room, is_clearance }
+import ./survey { Survey }
 import ./units { kilometer }
-import ./well_path { WellPath }
 
 pub type Spacing = Int where 0 <= it <= 100 * kilometer
 
@@ -48,31 +48,10 @@ pub fn Finding.floor(self) -> Int {
   }
 }
 
-// A finding comes from the floor between two envelopes, from a tighter floor, or from a search.
-spec fn is_found(finding: Finding, proposal: WellPath, neighbor: WellPath) -> Bool {
-  match finding {
-    :at_least(floor) => floor == clearance.envelope_floor(proposal.envelope, neighbor.envelope)
-      or keeps_away(proposal, neighbor, floor)
-    :measured(room) => any closest: clearance.Approach {
-      clearance.is_closest(closest, proposal, neighbor) and closest.clearance == room
-    }
-  }
-}
-
-// No part of a clear proposal comes within the margin of any part of any neighbor.
-pub proof fn clear_means_room_everywhere(
-  criteria: Criteria,
-  findings: [Finding],
-  proposal: WellPath,
-  neighbors: [WellPath],
-) {
-  require findings.size == neighbors.size
-  require every i, neighbor in neighbors { is_found(findings[i], proposal, neighbor) }
-  require criteria.verdict(findings) is :clear
-
-  claim every i, neighbor in neighbors { keeps_away(proposal, neighbor, criteria.margin) } by {
-    clearance.whole_path_floor_holds(proposal, neighbor)
-    prove keeps_away(proposal, neighbor, findings[i].floor())
+pub spec fn Finding.is_true_of(self, proposal: Survey, neighbor: Survey) -> Bool {
+  match self {
+    :at_least(floor) => has_room(proposal, neighbor, floor)
+    :measured(room) => is_clearance(proposal, neighbor, room)
   }
 }
 

@@ -25,20 +25,7 @@ pub proof fn uncertainty_never_helps(
   ) <= closest.clearance
 }
 
-// It's safe to rule a neighbor out by its envelope alone.
-pub proof fn whole_path_floor_holds(proposal: WellPath, neighbor: WellPath) {
-  claim keeps_away(proposal, neighbor, envelope_floor(proposal.envelope, neighbor.envelope))
-
-  prove every a in proposal.capsules {
-    every b in neighbor.capsules {
-      between(a, b) >= envelope_floor(proposal.envelope, neighbor.envelope)
-    }
-  } by {
-    floor_holds(proposal.envelope, neighbor.envelope, a, b)
-  }
-}
-
-proof fn floor_holds(around_a: Envelope, around_b: Envelope, a: Capsule, b: Capsule) {
+pub proof fn floor_holds(around_a: Envelope, around_b: Envelope, a: Capsule, b: Capsule) {
   require around_a.encloses(a), around_b.encloses(b)
 
   claim envelope_floor(around_a, around_b) <= between(a, b)
