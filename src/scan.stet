@@ -46,6 +46,11 @@ pub fn run<E>(
     }
   }
 
+  // The approaches are reported worst first, and equal ones in order of name.
+  claim before announce(next, _) {
+    if are_enclosed(proposal, neighbors) { follows_those_announced(next) }
+  }
+
   deadline = Clock.monotonic() + time_limit
   var findings = neighbors.map(
     neighbor => Finding.at_least(clearance.envelope_floor(proposal.envelope, neighbor.envelope))
@@ -109,13 +114,31 @@ fn measure_suspects<E>(
   claim findings.size == neighbors.size
   claim if are_true(old findings, proposal, neighbors) { are_true(findings, proposal, neighbors) }
 
+  claim before announce(next, _) {
+    if are_true(old findings, proposal, neighbors) { follows_those_announced(next) }
+  }
+
+  spec is_sound = are_true(findings, proposal, neighbors)
   queue = suspects(findings, criteria)
+  prove if is_sound {
+    every suspect in queue {
+      has_room(proposal.survey.value, neighbors[suspect.index].survey.value, suspect.floor)
+    }
+  }
+
   var unreported = Heap<Encounter>()
   for start in 0..queue.size by batch_size {
     invariant findings.size == neighbors.size
     invariant if are_true(old findings, proposal, neighbors) {
       are_true(findings, proposal, neighbors)
     }
+
+    invariant is_heap(unreported.items(), is_worse)
+    invariant if is_sound {
+      every waiting in unreported.items() { follows_those_announced(waiting) }
+    }
+
+    invariant if is_sound and start < queue.size { are_announced_below(queue[start].floor) }
 
     batch = queue[start..].first_items(batch_size)
     measured = measure_batch(proposal, path, neighbors, batch, deadline)
@@ -125,7 +148,13 @@ fn measure_suspects<E>(
         are_true(findings, proposal, neighbors)
       }
 
+      invariant is_heap(unreported.items(), is_worse)
+      invariant if is_sound {
+        every waiting in unreported.items() { follows_those_announced(waiting) }
+      }
+
       encounter = measured[at] else continue
+      prove if is_sound { encounter.clearance >= suspect.floor >= queue[start].floor }
       finding = Finding.measured(encounter.clearance)
       findings[suspect.index] = finding
       if criteria.standing(finding) is not :distant { unreported.push(encounter, is_worse) }
@@ -133,10 +162,31 @@ fn measure_suspects<E>(
 
     next_floor = queue.get(start + batch_size)?.floor else Int.max_value()
     while unreported.peek() is some(worst) and worst.clearance < next_floor {
-      report(worst)
+      invariant is_heap(unreported.items(), is_worse)
+      invariant if is_sound {
+        every waiting in unreported.items() { follows_those_announced(waiting) }
+      }
+
+      invariant if is_sound and start + batch_size < queue.size { are_announced_below(next_floor) }
+
+      announce(worst, report)
       unreported.pop(is_worse)
     }
   }
+}
+
+// Claims can name this function's calls, but not those of `report`.
+fn announce<E>(encounter: Encounter, report: fn(Encounter) fails E) fails E { report(encounter) }
+
+spec fn follows_those_announced(next: Encounter) -> Bool {
+  every announce(earlier, _) returned _ {
+    earlier.clearance < next.clearance
+      or (earlier.clearance == next.clearance and earlier.neighbor <= next.neighbor)
+  }
+}
+
+spec fn are_announced_below(floor: Int) -> Bool {
+  every announce(earlier, _) returned _ { earlier.clearance < floor }
 }
 
 fn measure_batch(
@@ -182,6 +232,10 @@ data Suspect { index: Size, floor: Int }
 fn suspects(findings: [Finding], criteria: Criteria) -> List<Suspect> {
   claim every suspect in result {
     suspect.index < findings.size and suspect.floor == findings[suspect.index].floor()
+  }
+
+  claim every later in 0..result.size {
+    every earlier in 0..later { result[earlier].floor <= result[later].floor }
   }
 
   List
