@@ -51,6 +51,13 @@ pub fn run<E>(
     if are_enclosed(proposal, neighbors) { follows_those_announced(next) }
   }
 
+  // Each one has its neighbor's own clearance, and none that was found in range is left out.
+  claim before announce(next, _) {
+    any neighbor in neighbors { next.is_with(proposal, neighbor) }
+  }
+
+  claim if succeeds { are_reported(result, neighbors, criteria, []) }
+
   deadline = Clock.monotonic() + time_limit
   var findings = neighbors.map(
     neighbor => Finding.at_least(clearance.envelope_floor(proposal.envelope, neighbor.envelope))
@@ -78,6 +85,8 @@ fn tighten_floors(
   claim findings.size == neighbors.size
   claim if are_true(old findings, proposal, neighbors) { are_true(findings, proposal, neighbors) }
 
+  claim if are_floors(old findings) { are_floors(findings) }
+
   nearby = suspects(findings, criteria)
   floors = tasks.map(
     nearby,
@@ -95,6 +104,8 @@ fn tighten_floors(
     invariant if are_true(old findings, proposal, neighbors) {
       are_true(findings, proposal, neighbors)
     }
+
+    invariant if are_floors(old findings) { are_floors(findings) }
 
     if floors[at] is some(floor) { findings[suspect.index] = :at_least(floor) }
   }
@@ -118,6 +129,12 @@ fn measure_suspects<E>(
     if are_true(old findings, proposal, neighbors) { follows_those_announced(next) }
   }
 
+  claim before announce(next, _) {
+    any neighbor in neighbors { next.is_with(proposal, neighbor) }
+  }
+
+  claim if succeeds and are_floors(old findings) { are_reported(findings, neighbors, criteria, []) }
+
   spec is_sound = are_true(findings, proposal, neighbors)
   queue = suspects(findings, criteria)
   prove if is_sound {
@@ -134,11 +151,21 @@ fn measure_suspects<E>(
     }
 
     invariant is_heap(unreported.items(), is_worse)
+    invariant every waiting in unreported.items() {
+      waiting.clearance < criteria.range
+        and any neighbor in neighbors { waiting.is_with(proposal, neighbor) }
+    }
+
+    invariant if are_floors(old findings) {
+      are_reported(findings, neighbors, criteria, unreported.items())
+    }
+
     invariant if is_sound {
       every waiting in unreported.items() { follows_those_announced(waiting) }
     }
 
     invariant if is_sound and start < queue.size { are_announced_below(queue[start].floor) }
+    invariant start < queue.size or unreported.is_empty()
 
     batch = queue[start..].first_items(batch_size)
     measured = measure_batch(proposal, path, neighbors, batch, deadline)
@@ -149,6 +176,15 @@ fn measure_suspects<E>(
       }
 
       invariant is_heap(unreported.items(), is_worse)
+      invariant every waiting in unreported.items() {
+        waiting.clearance < criteria.range
+          and any neighbor in neighbors { waiting.is_with(proposal, neighbor) }
+      }
+
+      invariant if are_floors(old findings) {
+        are_reported(findings, neighbors, criteria, unreported.items())
+      }
+
       invariant if is_sound {
         every waiting in unreported.items() { follows_those_announced(waiting) }
       }
@@ -163,6 +199,15 @@ fn measure_suspects<E>(
     next_floor = queue.get(start + batch_size)?.floor else Int.max_value()
     while unreported.peek() is some(worst) and worst.clearance < next_floor {
       invariant is_heap(unreported.items(), is_worse)
+      invariant every waiting in unreported.items() {
+        waiting.clearance < criteria.range
+          and any neighbor in neighbors { waiting.is_with(proposal, neighbor) }
+      }
+
+      invariant if are_floors(old findings) {
+        are_reported(findings, neighbors, criteria, unreported.items())
+      }
+
       invariant if is_sound {
         every waiting in unreported.items() { follows_those_announced(waiting) }
       }
@@ -187,6 +232,30 @@ spec fn follows_those_announced(next: Encounter) -> Bool {
 
 spec fn are_announced_below(floor: Int) -> Bool {
   every announce(earlier, _) returned _ { earlier.clearance < floor }
+}
+
+spec fn are_floors(findings: [Finding]) -> Bool {
+  every finding in findings { finding is :at_least(_) }
+}
+
+// Whether each neighbor that was measured within range has been announced, or is still waiting.
+spec fn are_reported(
+  findings: [Finding],
+  neighbors: [Well],
+  criteria: Criteria,
+  waiting: [Encounter],
+) -> Bool {
+  findings.size == neighbors.size and every i, finding in findings {
+    if finding is :measured(room) and room < criteria.range {
+      was_announced(neighbors[i].name, room) or any next in waiting {
+        next.neighbor == neighbors[i].name and next.clearance == room
+      }
+    }
+  }
+}
+
+spec fn was_announced(name: Str, room: Int) -> Bool {
+  any announce(sent, _) returned _ { sent.neighbor == name and sent.clearance == room }
 }
 
 fn measure_batch(
