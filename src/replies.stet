@@ -21,11 +21,15 @@ pub fn path_point(depth: Depth, point: Point, radius: Radius) -> Text {
 }
 
 pub fn check_heading(proposal: Well, neighbor_count: Int) -> Text {
+  claim not says_clear(result)
+
   depth = units.format(proposal.survey.total_depth())
   "CHECKING {proposal.name} depth={depth} neighbors={neighbor_count}\n"
 }
 
 pub fn approach(encounter: Encounter, criteria: Criteria) -> Text {
+  claim not says_clear(result)
+
   words: List<Text> = [
     encounter.neighbor,
     criteria.standing(:measured(encounter.clearance)).name,
@@ -40,9 +44,13 @@ pub fn approach(encounter: Encounter, criteria: Criteria) -> Text {
 }
 
 pub fn summary(findings: [Finding], criteria: Criteria) -> Text {
+  claim says_clear(result) == (criteria.verdict(findings) is :clear)
+
   counts = Standing.all.map(standing => {
     "{standing.name}={findings.count(finding => criteria.standing(finding) == standing)}"
   })
 
   "VERDICT {criteria.verdict(findings).name} {counts.join(" ")}\n"
 }
+
+pub spec fn says_clear(line: [u8]) -> Bool { line.starts_with("VERDICT clear ") }

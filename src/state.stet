@@ -3,6 +3,7 @@ import server/saved_state
 import server/store
 import ./conversion { capsules_of, is_path_of }
 import ./refusal { Refusal }
+import ./room { has_room }
 import ./survey { Survey }
 import ./well_path { Envelope, WellPath }
 
@@ -90,6 +91,15 @@ pub fn State.neighbors_of(self, handle: Str) -> List<Well> {
   } else {
     none
   })
+}
+
+// Whether no part of this well comes within the margin of any part of any other that's drilled.
+pub spec fn State.is_safe_to_drill(self, handle: Str, margin: Int) -> Bool {
+  @wells.row(handle) is some(proposal) and every other: Text {
+    if @wells.row(other) is some(well) and other != handle and well.kind is :drilled {
+      has_room(proposal.survey.value, well.survey.value, margin)
+    }
+  }
 }
 
 // ## Changes

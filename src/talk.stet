@@ -2,13 +2,14 @@
 import error
 import net
 import server/listener { Connection, EndReason }
+import server/saved_state
 import ./edits
 import ./protocol { Request }
 import ./refusal { Refusal }
 import ./replies
 import ./reuse
 import ./scan
-import ./state { database, Well }
+import ./state { database, State, Well }
 import ./survey
 import ./verdict { Criteria }
 
@@ -85,6 +86,15 @@ fn respond(edit connection: Connection, request: Request) {
 }
 
 fn send_check(edit connection: Connection, handle: Str, criteria: Criteria) {
+  // A client is only told "clear" if that's true of all the wells that the check began with.
+  claim before Connection.send(_, line) {
+    if replies.says_clear(line) {
+      any saved_state.Database<State>.state(_) returned state {
+        if state.is_valid() { state.is_safe_to_drill(handle, criteria.margin) }
+      }
+    }
+  }
+
   (proposal, neighbors) = proposal_and_neighbors(handle)
   send_now(edit connection, replies.check_heading(proposal, neighbors.size))
   findings = scan.run(
