@@ -84,7 +84,6 @@ fn tighten_floors(
 
   claim findings.size == neighbors.size
   claim if are_true(old findings, proposal, neighbors) { are_true(findings, proposal, neighbors) }
-
   claim if are_floors(old findings) { are_floors(findings) }
 
   nearby = suspects(findings, criteria)
@@ -135,62 +134,21 @@ fn measure_suspects<E>(
 
   claim if succeeds and are_floors(old findings) { are_reported(findings, neighbors, criteria, []) }
 
-  spec is_sound = are_true(findings, proposal, neighbors)
   queue = suspects(findings, criteria)
-  prove if is_sound {
-    every suspect in queue {
-      has_room(proposal.survey.value, neighbors[suspect.index].survey.value, suspect.floor)
-    }
-  }
-
   var unreported = Heap<Encounter>()
+  spec scan = Scan { proposal, neighbors, criteria, findings }
   for start in 0..queue.size by batch_size {
-    invariant findings.size == neighbors.size
-    invariant if are_true(old findings, proposal, neighbors) {
-      are_true(findings, proposal, neighbors)
-    }
-
-    invariant is_heap(unreported.items(), is_worse)
-    invariant every waiting in unreported.items() {
-      waiting.clearance < criteria.range
-        and any neighbor in neighbors { waiting.is_with(proposal, neighbor) }
-    }
-
-    invariant if are_floors(old findings) {
-      are_reported(findings, neighbors, criteria, unreported.items())
-    }
-
-    invariant if is_sound {
-      every waiting in unreported.items() { follows_those_announced(waiting) }
-    }
-
-    invariant if is_sound and start < queue.size { are_announced_below(queue[start].floor) }
+    invariant scan.has_reached(findings, unreported.items())
+    invariant scan.may_go_on_to(queue, start)
     invariant start < queue.size or unreported.is_empty()
 
     batch = queue[start..].first_items(batch_size)
     measured = measure_batch(proposal, path, neighbors, batch, deadline)
     for at, suspect in batch {
-      invariant findings.size == neighbors.size
-      invariant if are_true(old findings, proposal, neighbors) {
-        are_true(findings, proposal, neighbors)
-      }
-
-      invariant is_heap(unreported.items(), is_worse)
-      invariant every waiting in unreported.items() {
-        waiting.clearance < criteria.range
-          and any neighbor in neighbors { waiting.is_with(proposal, neighbor) }
-      }
-
-      invariant if are_floors(old findings) {
-        are_reported(findings, neighbors, criteria, unreported.items())
-      }
-
-      invariant if is_sound {
-        every waiting in unreported.items() { follows_those_announced(waiting) }
-      }
+      invariant scan.has_reached(findings, unreported.items())
 
       encounter = measured[at] else continue
-      prove if is_sound { encounter.clearance >= suspect.floor >= queue[start].floor }
+      prove if scan.is_sound() { encounter.clearance >= suspect.floor >= queue[start].floor }
       finding = Finding.measured(encounter.clearance)
       findings[suspect.index] = finding
       if criteria.standing(finding) is not :distant { unreported.push(encounter, is_worse) }
@@ -198,64 +156,13 @@ fn measure_suspects<E>(
 
     next_floor = queue.get(start + batch_size)?.floor else Int.max_value()
     while unreported.peek() is some(worst) and worst.clearance < next_floor {
-      invariant is_heap(unreported.items(), is_worse)
-      invariant every waiting in unreported.items() {
-        waiting.clearance < criteria.range
-          and any neighbor in neighbors { waiting.is_with(proposal, neighbor) }
-      }
-
-      invariant if are_floors(old findings) {
-        are_reported(findings, neighbors, criteria, unreported.items())
-      }
-
-      invariant if is_sound {
-        every waiting in unreported.items() { follows_those_announced(waiting) }
-      }
-
-      invariant if is_sound and start + batch_size < queue.size { are_announced_below(next_floor) }
+      invariant scan.has_reached(findings, unreported.items())
+      invariant scan.may_go_on_to(queue, start + batch_size)
 
       announce(worst, report)
       unreported.pop(is_worse)
     }
   }
-}
-
-// Claims can name this function's calls, but not those of `report`.
-fn announce<E>(encounter: Encounter, report: fn(Encounter) fails E) fails E { report(encounter) }
-
-spec fn follows_those_announced(next: Encounter) -> Bool {
-  every announce(earlier, _) returned _ {
-    earlier.clearance < next.clearance
-      or (earlier.clearance == next.clearance and earlier.neighbor <= next.neighbor)
-  }
-}
-
-spec fn are_announced_below(floor: Int) -> Bool {
-  every announce(earlier, _) returned _ { earlier.clearance < floor }
-}
-
-spec fn are_floors(findings: [Finding]) -> Bool {
-  every finding in findings { finding is :at_least(_) }
-}
-
-// Whether each neighbor that was measured within range has been announced, or is still waiting.
-spec fn are_reported(
-  findings: [Finding],
-  neighbors: [Well],
-  criteria: Criteria,
-  waiting: [Encounter],
-) -> Bool {
-  findings.size == neighbors.size and every i, finding in findings {
-    if finding is :measured(room) and room < criteria.range {
-      was_announced(neighbors[i].name, room) or any next in waiting {
-        next.neighbor == neighbors[i].name and next.clearance == room
-      }
-    }
-  }
-}
-
-spec fn was_announced(name: Str, room: Int) -> Bool {
-  any announce(sent, _) returned _ { sent.neighbor == name and sent.clearance == room }
 }
 
 fn measure_batch(
@@ -279,20 +186,8 @@ fn measure_batch(
   )
 }
 
-spec fn Encounter.is_with(self, proposal: Well, neighbor: Well) -> Bool {
-  @neighbor == neighbor.name
-    and is_clearance(proposal.survey.value, neighbor.survey.value, @clearance)
-}
-
-pub spec fn are_enclosed(proposal: Well, neighbors: [Well]) -> Bool {
-  proposal.is_enclosed() and every neighbor in neighbors { neighbor.is_enclosed() }
-}
-
-spec fn are_true(findings: [Finding], proposal: Well, neighbors: [Well]) -> Bool {
-  findings.size == neighbors.size and every i, neighbor in neighbors {
-    findings[i].is_true_of(proposal.survey.value, neighbor.survey.value)
-  }
-}
+// Claims can name this function's calls, but not those of `report`.
+fn announce<E>(encounter: Encounter, report: fn(Encounter) fails E) fails E { report(encounter) }
 
 // A neighbor that hasn't been ruled out, and the least clearance that it could have.
 data Suspect { index: Size, floor: Int }
@@ -361,4 +256,48 @@ fn describe(name: Str, compared: Comparison, proposal: WellPath, neighbor: WellP
 fn depth_along(chord: Chord, fraction: F64) -> Int {
   along = (F64(chord.bottom - chord.top) * fraction).round()
   chord.top + (along.to_int() else panic("a fraction is between 0 and 1"))
+}
+
+// ## What the claims mean
+
+spec fn Encounter.is_with(self, proposal: Well, neighbor: Well) -> Bool {
+  @neighbor == neighbor.name
+    and is_clearance(proposal.survey.value, neighbor.survey.value, @clearance)
+}
+
+pub spec fn are_enclosed(proposal: Well, neighbors: [Well]) -> Bool {
+  proposal.is_enclosed() and every neighbor in neighbors { neighbor.is_enclosed() }
+}
+
+spec fn are_true(findings: [Finding], proposal: Well, neighbors: [Well]) -> Bool {
+  findings.size == neighbors.size and every i, neighbor in neighbors {
+    findings[i].is_true_of(proposal.survey.value, neighbor.survey.value)
+  }
+}
+
+spec fn follows_those_announced(next: Encounter) -> Bool {
+  every announce(earlier, _) returned _ {
+    earlier.clearance < next.clearance
+      or (earlier.clearance == next.clearance and earlier.neighbor <= next.neighbor)
+  }
+}
+
+// Whether each neighbor that was measured within range has been announced, or is still waiting.
+spec fn are_reported(
+  findings: [Finding],
+  neighbors: [Well],
+  criteria: Criteria,
+  waiting: [Encounter],
+) -> Bool {
+  findings.size == neighbors.size and every i, finding in findings {
+    if finding is :measured(room) and room < criteria.range {
+      was_announced(neighbors[i].name, room) or any next in waiting {
+        next.neighbor == neighbors[i].name and next.clearance == room
+      }
+    }
+  }
+}
+
+spec fn was_announced(name: Str, room: Int) -> Bool {
+  any announce(sent, _) returned _ { sent.neighbor == name and sent.clearance == room }
 }

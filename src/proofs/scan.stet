@@ -28,3 +28,38 @@ proof fn envelope_leaves_room(proposal: Well, neighbor: Well) {
     clearance.floor_holds(proposal.envelope, neighbor.envelope, a, b)
   }
 }
+
+spec fn are_floors(findings: [Finding]) -> Bool {
+  every finding in findings { finding is :at_least(_) }
+}
+
+// What `measure_suspects` began with.
+spec data Scan {
+  proposal: Well,
+  neighbors: List<Well>,
+  criteria: Criteria,
+  findings: List<Finding>,
+}
+
+spec fn Scan.is_sound(self) -> Bool { are_true(@findings, @proposal, @neighbors) }
+
+// What's true all through `measure_suspects`, of its findings and the approaches that are waiting.
+spec fn Scan.has_reached(self, findings: [Finding], waiting: [Encounter]) -> Bool {
+  findings.size == @neighbors.size
+    and is_heap(waiting, is_worse)
+    and (every next in waiting {
+      next.clearance < @criteria.range
+        and any neighbor in @neighbors { next.is_with(@proposal, neighbor) }
+    })
+    and (not are_floors(@findings) or are_reported(findings, @neighbors, @criteria, waiting))
+    and (not @is_sound()
+      or (are_true(findings, @proposal, @neighbors)
+        and every next in waiting { follows_those_announced(next) }))
+}
+
+// Whether all that has been announced is worse than the suspects from `next` on could be.
+spec fn Scan.may_go_on_to(self, queue: [Suspect], next: Int) -> Bool {
+  if @is_sound() and 0 <= next < queue.size {
+    every announce(earlier, _) returned _ { earlier.clearance < queue[next].floor }
+  }
+}
