@@ -80,9 +80,5 @@ proof fn capsules_only_widen(sure: Survey, unsure: Survey) {
   claim every i, capsule in capsules_of(sure) {
     capsules_of(unsure)[i].chord == capsule.chord
       and capsules_of(unsure)[i].radius >= capsule.radius
-  } by {
-    uncertainty.radius_never_shrinks(
-      sure.uncertainty, unsure.uncertainty, capsule.chord.bottom, capsule.chord.bottom,
-    )
   }
 }

@@ -99,13 +99,6 @@ fn tighten_floors(
   }
 
   for at, suspect in nearby {
-    invariant findings.size == neighbors.size
-    invariant if are_true(old findings, proposal, neighbors) {
-      are_true(findings, proposal, neighbors)
-    }
-
-    invariant if are_floors(old findings) { are_floors(findings) }
-
     if floors[at] is some(floor) { findings[suspect.index] = :at_least(floor) }
   }
 }

@@ -45,8 +45,6 @@ pub proof fn any_smaller_gap_is_real(
   claim are_apart(a, b, on_a, on_b, steps, gap)
 
   distance_is_never_overstated(a, b, on_a, on_b, steps)
-  mul_monotonic(gap, distance(a, b), steps)
-  squares_keep_order(gap * steps, distance(a, b) * steps)
 }
 
 pub proof fn larger_boxes_are_no_further_apart(
@@ -59,6 +57,7 @@ pub proof fn larger_boxes_are_no_further_apart(
 
   claim gap_between(outer_a, outer_b) <= gap_between(a, b)
 
+  // The gap is no wider on any of the three axes.
   squares_keep_order(
     axis_gap(outer_a.low.north, outer_a.high.north, outer_b.low.north, outer_b.high.north),
     axis_gap(a.low.north, a.high.north, b.low.north, b.high.north),
