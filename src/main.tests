@@ -52,13 +52,30 @@ test "a bad header gets one reply, and its rows aren't taken for commands" {
     for (header, reason) in [
       ("a dry 0 0 0 0 0", "bad_value field=kind"),
       ("å drilled 0 0 0 0 0", "bad_value field=name"),
+      ("{"a".repeat(65)} drilled 0 0 0 0 0", "bad_value field=name"),
+      ("a drilled -100000001 0 0 0 0", "bad_value field=north"),
       ("a drilled 0 100000001 0 0 0", "bad_value field=east"),
+      ("a drilled 0 0 0.0001 0 0", "bad_value field=down"),
       ("a drilled 0 0 0 -1 0", "bad_value field=radius"),
       ("a drilled 0 0 0 0 -0.001", "bad_value field=growth"),
       ("a drilled", "usage ADD name drilled|planned north east down radius growth"),
     ] {
       expect send("ADD {header}\n100 0 0\nEND") == "ERR {reason}"
     }
+  })
+}
+
+test "a survey may have 10,000 rows, and even its last is named if it's out of order" {
+  with_server(() => {
+    rows = List.filled_by(9999, i => "{i + 1} 0 0").join("\n")
+    expect send("ADD a drilled 0 0 0 0 0\n{rows}\n9999 0 0\nEND")
+      == "ERR depth_not_increasing row=10000"
+    expect send("ADD a drilled 0 0 0 0 0\n{rows}\n10000 0 0\n10001 0 0\nEND")
+      == "ERR too_many_rows limit=10000"
+    a = add("a drilled 0 0 0 0 0", rows)
+    expect send("EXTEND {a}\n10000 0 0\n10001 0 0\nEND") == "ERR too_many_rows limit=10000"
+    expect send("EXTEND {a}\n10000 0 0\nEND") == "OK"
+    expect send("LIST") == "OK 1\n{a} a drilled 10000.000"
   })
 }
 
@@ -188,11 +205,12 @@ test "each line of a check goes out by itself, even with another request behind 
   })
 }
 
-// Waits 45 s to read a check's reply, so that a long one holds the server up past its time limit.
-fn check_slowly(request: Str) -> List<Text> {
+// Doesn't read a check's reply until `meanwhile` is done, so a long one holds the server up.
+fn check_slowly(request: Str, meanwhile: fn()) -> List<Text> {
   main_host().pause(1s)  // so that the client has stopped listening when the reply begins
   expect write_bytes("planner", "{request}\n", 1ms).bytes().is_empty()
-  wait(45s)
+  wait(2s)
+  meanwhile()
   write_bytes("planner", "", 10s).bytes().utf8_lossy().lines().map(line => "{line}")
 }
 
@@ -202,7 +220,7 @@ test "a check that runs out of time says unfinished, unless it has found a confl
     add_line_of_wells(count)
     plan = add("plan planned 0 0 0 0 0", "1 0 0")
     for (margin, verdict, conflicts) in [(5, "unfinished", 0), (10, "conflict", 1)] {
-      lines = check_slowly("CHECK {plan} {margin} 1000")
+      lines = check_slowly("CHECK {plan} {margin} 1000", () => wait(45s))
       reported = lines.count(line => line.starts_with("APPROACH "))
       expect 0 < reported < count
       expect lines.last()
@@ -214,11 +232,29 @@ test "a check that runs out of time says unfinished, unless it has found a confl
   })
 }
 
+test "a check that's under way isn't affected by changes to its wells" {
+  with_server(() => {
+    add_line_of_wells(900)
+    last = add("last drilled 950 0 0 0 0", "1 0 0")
+    plan = add("plan planned 0 0 0 0 0", "1 0 0")
+    request = "CHECK {plan} 5 1000"
+    lines = check_slowly(request, () => {
+      expect send("REPLACE {last} last drilled 1 0 0 0 0\n1 0 0\nEND", on: "rig") == "OK"
+      expect send("REPLACE {plan} plan planned 0 1 0 0 0\n2 0 0\nEND", on: "rig") == "OK"
+      expect send("CHECK {plan} 5 5", on: "rig").contains("APPROACH last conflict")
+    })
+
+    expect lines[901].starts_with("APPROACH last near clearance=949.980 ")
+    expect lines[902] == "VERDICT clear conflict=0 near=901 distant=0 unchecked=0"
+  })
+}
+
 test "a check needs a known well, and a range that covers its margin" {
   with_server(() => {
     plan = add("plan planned 0 0 0 0 0", "1000 0 0")
     expect send("CHECK plan 5 9") == "ERR unknown_handle"
     expect send("CHECK {plan} -1 9") == "ERR bad_value field=margin"
+    expect send("CHECK {plan} 5 100000.001") == "ERR bad_value field=range"
     expect send("CHECK {plan} 9 5") == "ERR bad_value field=range"
     expect send("CHECK {plan}") == "ERR usage CHECK handle margin range"
   })
@@ -271,6 +307,25 @@ test "when clients extend a well at once, no confirmed row is lost" {
       expect reply
         == if path.contains("\n{i + 2}.000 ") { "OK" } else { "ERR depth_not_increasing row=1" }
     }
+  })
+}
+
+test "an extension doesn't undo a replacement or a removal that it races with" {
+  with_server(() => {
+    a = add("a planned 0 0 0 0 0", "1 0 0")
+    (rival, outcomes) = each(
+      // The rows stay the same, so that only the rest of the well shows that it was replaced.
+      (
+        "REPLACE {a} b drilled 0 0 0 0 0\n1 0 0\nEND",
+        [("OK", "OK 1\n{a} b drilled 1.000"), ("OK", "OK 1\n{a} b drilled 2.000")],
+      ),
+      ("REMOVE {a}", [("OK", "OK 0"), ("ERR unknown_handle", "OK 0")]),
+    )
+    requests: List<Text> = [rival, "EXTEND {a}\n2 0 0\nEND"]
+    replies = simulate(only: [], () => tasks.map_index(2, i => send(requests[i], on: "client-{i}")))
+    listing = send("LIST")
+    expect replies[0] == "OK"
+    expect outcomes.any(outcome => outcome.0 == replies[1] and outcome.1 == listing)
   })
 }
 
@@ -397,6 +452,14 @@ test "a full disk refuses every change, and checks go on" {
   })
 }
 
+test "a change whose sync fails isn't said to be unsaved, since it may turn up later" {
+  with_server(() => {
+    rig = add("rig drilled 0 0 0 0 0", "10 0 0")
+    set_disk_fault(:error)
+    expect send("EXTEND {rig}\n15 0 0\nEND") == "ERR maybe_saved"
+  })
+}
+
 test "a server that's told it has wells won't start without them, and call everything clear" {
   scenarios.run(main, autostart: false, settings: ["DATA_THERE=1"], () => {
     run = run_command("--listen 127.0.0.1:8090")
@@ -406,6 +469,30 @@ test "a server that's told it has wells won't start without them, and call every
 }
 
 // ## Connections
+
+test "a command with the wrong number of words is told its form" {
+  with_server(() => {
+    expect send("EXTEND\n1 0 0\nEND") == "ERR usage EXTEND handle"
+    expect send("REPLACE a\n1 0 0\nEND")
+      == "ERR usage REPLACE handle name drilled|planned north east down radius growth"
+    expect send("REMOVE a b") == "ERR usage REMOVE handle"
+    expect send("LIST a") == "ERR usage LIST"
+    expect send("PATH") == "ERR usage PATH handle"
+  })
+}
+
+test "a connection is closed after five idle minutes, or a minute into a request" {
+  with_server(() => {
+    expect send("LIST", on: "idle") == "OK 0"
+    expect not write_bytes("idle", "", 295s).is_closed()
+    expect write_bytes("idle", "", 10s).is_closed()
+
+    expect not write_bytes("slow", "ADD a drilled 0 0 0 0 0\n", 30s).is_closed()
+    expect not write_bytes("slow", "1 0 0\n", 25s).is_closed()
+    expect write_bytes("slow", "2 0 0\n", 10s).is_closed()
+    expect send("LIST") == "OK 0"
+  })
+}
 
 test "a line that isn't a command closes the connection" {
   with_server(() => {

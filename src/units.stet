@@ -24,5 +24,6 @@ pub fn parse(word: Str) -> Int? { (try Thousandths.read(word)).units }
 pub fn format(thousandths: Int) -> Text { Thousandths.units(thousandths).text() }
 
 expect parse("12.5") == 12_500
+expect parse("1e3") == 1_000_000
 expect parse(each("", "1.0001", "nan", "99999999999999999999")) is none
 expect format(-20) == "-0.020"
