@@ -48,9 +48,8 @@ pub fn Conversion.new(survey: Frozen<Survey>, earlier: Frozen<Conversion>? = non
       station.ends(survey.wellhead, survey.rows[..done + 1])
     }
 
-    leg = leg_between(survey.wellhead, position, row_above(survey.rows, i), survey.rows[i])
-    chords.extend(leg.chords)
-    position = leg.end
+    upper = row_above(survey.rows, i)
+    position = add_leg(edit chords, survey.wellhead, position, upper, survey.rows[i])
     stations.push(Station { position, chord_count: chords.size })
   }
 
@@ -62,15 +61,19 @@ fn Conversion.unchanged_stations(self, survey: Survey) -> List<Station> {
   @stations[..@survey.rows.common_prefix(survey.rows).size]
 }
 
-// The chords between two rows, and where they end. Positions are measured from the wellhead, and
-// aren't rounded, so that rounding doesn't add up along the well.
-type Leg { chords: List<Chord>, end: Vec3<F64> }
+// Adds the chords between two rows, and returns where they end. Positions are measured from the
+// wellhead, and aren't rounded, so that rounding doesn't add up along the well.
+fn add_leg(
+  edit chords: List<Chord>,
+  wellhead: Wellhead,
+  start: Vec3<F64>,
+  upper: Row,
+  lower: Row,
+) -> Vec3<F64> {
+  claim (old chords).is_prefix_of(chords)
 
-fn leg_between(wellhead: Wellhead, start: Vec3<F64>, upper: Row, lower: Row) -> Leg {
   length = lower.depth - upper.depth
-
-  // A row at depth 0 only sets the first direction.
-  if length == 0 { return Leg { chords: [], end: start } }
+  if length == 0 { return start }  // A row at depth 0 only sets the first direction.
 
   arc = Arc {
     from: upper.direction(),
@@ -80,8 +83,7 @@ fn leg_between(wellhead: Wellhead, start: Vec3<F64>, upper: Row, lower: Row) -> 
   }
 
   count = length.ceil_div(arc.chord_length())
-  var chords = List<Chord>(), position = start, top = upper.depth
-  chords.reserve(count)
+  var position = start, top = upper.depth
   for number in 1..=count {
     along = length * number / count
     next = start + arc.offset_at(along)
@@ -96,7 +98,7 @@ fn leg_between(wellhead: Wellhead, start: Vec3<F64>, upper: Row, lower: Row) -> 
     top = bottom
   }
 
-  Leg { chords, end: position }
+  position
 }
 
 type Arc { from: Vec3<F64>, to: Vec3<F64>, turn: F64, length: Int }
@@ -146,7 +148,7 @@ pub spec fn capsules_of(survey: Survey) -> [Capsule] {
     .map(chord => Capsule { chord, radius: survey.uncertainty.radius_at(chord.bottom) })
 }
 
-spec data Course { chords: List<Chord>, end: Vec3<F64> }
+data Course { chords: List<Chord>, end: Vec3<F64> }
 
 // The legs down to each row in turn, each starting where the last one ended.
 spec fn course(wellhead: Wellhead, rows: [Row]) -> Course {
@@ -154,8 +156,13 @@ spec fn course(wellhead: Wellhead, rows: [Row]) -> Course {
   above = course(wellhead, rows[..rows.size - 1])
   upper = rows.get(rows.size - 2) else Row { depth: 0, inclination: 0, azimuth: 0 }
 
-  // Such a survey has no conversion, but a spec function needs a value for every input.
-  if not (leg_between(wellhead, above.end, upper, lower) returns _) { return above }
-  leg = leg_between(wellhead, above.end, upper, lower)
-  Course { chords: above.chords + leg.chords, end: leg.end }
+  // A leg that panics has no conversion, but a spec function needs a value for every input.
+  if not (above.with_leg(wellhead, upper, lower) returns _) { return above }
+  above.with_leg(wellhead, upper, lower)
+}
+
+fn Course.with_leg(self, wellhead: Wellhead, upper: Row, lower: Row) -> Course {
+  var chords = copy @chords
+  end = add_leg(edit chords, wellhead, @end, upper, lower)
+  Course { chords, end }
 }
