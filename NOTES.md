@@ -19,6 +19,8 @@
 - A well leaves its wellhead straight down, unless its survey has a row at depth 0. It ends at its last row, and nothing is projected ahead of that.
 - A survey is refused if it has no row below depth 0, or turns by more than 179 degrees between two rows.
 - If a survey has several faults, a row that can't be read is named before one that's out of order.
+- A survey with over 10,000 rows is only read as far as row 10,001, so a fault below that gets `too_many_rows`.
+- A number may have an exponent, as in `1e3`.
 - A name is unique, and is up to 64 printable ASCII characters. So an ADD that's sent twice gets `name_taken`, and LIST has its handle.
 - A wellhead is within 100,000 km of the origin on each axis. `radius` and `growth` are from 0 to 1,000 m. A margin is at least 0, and a range is from the margin to 100 km.
 - A check sees the wells as they were when it began. With no neighbors it's clear, and says `neighbors=0`.
