@@ -47,6 +47,12 @@ test "a bad survey is refused with the offending row, and the connection carries
   })
 }
 
+test "a turn of exactly 179 degrees isn't refused" {
+  with_server(() => {
+    expect send("ADD a drilled 0 0 0 0 0\n0 90 62\n100 90 241\nEND").starts_with("OK ")
+  })
+}
+
 test "a bad header gets one reply, and its rows aren't taken for commands" {
   with_server(() => {
     for (header, reason) in [
