@@ -122,6 +122,7 @@ test "the chords stay by the curve in the sharpest and gentlest turns, over any 
     ((0, 0), (178_999, 45_000)),
     ((90_000, 0), (90_000, 181_001)),
     ((180_000, 0), (1001, 360_000)),
+    ((90_000, 62_000), (90_000, 241_000)),
     ((60_000, 0), (60_001, 0)),
     ((1, 0), (1, 1)),
     ((1, 0), (1, 4)),

@@ -86,8 +86,9 @@ spec fn is_first_out_of_order(rows: [Row], at: Int) -> Bool {
 }
 
 fn find_reversal(rows: [Row]) -> Size? {
+  limit = radians(max_turn) + 1e-12  // so that rounding can't push a turn of just that much over
   for i, row in rows {
-    if row.depth > 0 and turn_between(row_above(rows, i), row) > radians(max_turn) { return i }
+    if row.depth > 0 and turn_between(row_above(rows, i), row) > limit { return i }
   }
 
   none
