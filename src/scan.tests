@@ -66,6 +66,23 @@ test "the worst neighbor comes first even if many others looked likelier" {
   expect reported[0] == (2980, "short")
 }
 
+// Returns each reported clearance, with the wells that had been converted by then.
+fn work_before_reports(proposal: Well, neighbors: [Well]) -> List<(Int, List<Text>)> {
+  var reports = List<(Int, List<Text>)>()
+  _ = run(proposal, neighbors, Criteria { margin: 0, range: 9000 * meter }, 30s, found => {
+    reports.push((found.clearance, Recent.keep_conversion.calls.map(call => "{call.args.name}")))
+  })
+
+  reports
+}
+
+test "a collision is reported before the far end of the range is worked on" {
+  neighbors = List.filled_by(50, i => well("w{i}", survey_at(100 * i, 0, [(10, 0, 0)])))
+  (room, converted) = work_before_reports(well("plan", survey_at(0, 0, [(10, 0, 0)])), neighbors)[0]
+  expect room < 0 and converted.has("w0")
+  expect not converted.has("w49")
+}
+
 // Upright wells on a small grid often tie, and their floors are exactly their clearances.
 type Step = Int where -2 <= it <= 2
 type Pad = List<(Step, Step)> where it.size <= 20
