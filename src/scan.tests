@@ -1,5 +1,5 @@
 import ./reuse { Cache, Recent }
-import ./samples { Sketch, convert, survey_at }
+import ./samples { Sketch, Slot, convert, survey_at }
 import ./survey { Survey }
 import ./units { meter }
 
@@ -81,6 +81,33 @@ test "a collision is reported before the far end of the range is worked on" {
   (room, converted) = work_before_reports(well("plan", survey_at(0, 0, [(10, 0, 0)])), neighbors)[0]
   expect room < 0 and converted.has("w0")
   expect not converted.has("w49")
+}
+
+// Slanting wells, so that many have boxes that are much closer than their paths.
+data Slant { north: Slot, east: Slot, heading: u8 }
+
+fn Slant.survey(self) -> Survey {
+  survey_at(40 * @north, 40 * @east, [(0, 60, @heading), (200, 60, @heading)])
+}
+
+test "an approach waits for few neighbors that couldn't be worse" (
+  plan: Slant,
+  field: [Slant; 30],
+) {
+  proposal = well("plan", plan.survey())
+  neighbors = List.filled_by(field.size, i => well("w{i}", field[i].survey()))
+  reports = work_before_reports(proposal, neighbors)
+  expect reports.map(report => report.0)
+    == neighbors.map(neighbor => clearance_by_every_pair(proposal, neighbor)).sorted()
+
+  for (room, converted) in reports {
+    needless = neighbors.count(neighbor => {
+      converted.has(neighbor.name)
+        and clearance.envelope_floor(proposal.envelope, neighbor.envelope) > room
+    })
+
+    expect needless < 8
+  }
 }
 
 // Upright wells on a small grid often tie, and their floors are exactly their clearances.
