@@ -66,43 +66,11 @@ pub fn run<E>(
 
   path = before(deadline, () => path_of(proposal)) else return findings
 
-  tighten_floors(proposal, path, neighbors, edit findings, criteria, deadline)
   measure_suspects(proposal, path, neighbors, edit findings, criteria, deadline, report)
   findings
 }
 
-// Sections rule out more neighbors than whole envelopes do, and rank the rest better.
-fn tighten_floors(
-  proposal: Well,
-  path: Frozen<WellPath>,
-  neighbors: [Well],
-  edit findings: List<Finding>,
-  criteria: Criteria,
-  deadline: MonotonicTime,
-) {
-  proved require is_path_of(path.value, proposal.survey.value), findings.size == neighbors.size
-
-  claim findings.size == neighbors.size
-  claim if are_true(old findings, proposal, neighbors) { are_true(findings, proposal, neighbors) }
-  claim if are_floors(old findings) { are_floors(findings) }
-
-  nearby = suspects(findings, criteria)
-  floors = tasks.map(
-    nearby,
-    max_tasks: batch_size,
-    suspect => before(deadline, () => tighter_floor(proposal, path, neighbors[suspect.index])),
-  )
-  prove every at, suspect in nearby {
-    if floors[at] is some(floor) {
-      has_room(proposal.survey.value, neighbors[suspect.index].survey.value, floor)
-    }
-  }
-
-  for at, suspect in nearby {
-    if floors[at] is some(floor) { findings[suspect.index] = :at_least(floor) }
-  }
-}
-
+// Always works on the lowest floors, so that a far neighbor doesn't hold up a near one.
 fn measure_suspects<E>(
   proposal: Well,
   path: Frozen<WellPath>,
@@ -127,30 +95,46 @@ fn measure_suspects<E>(
 
   claim if succeeds and are_floors(old findings) { are_reported(findings, neighbors, criteria, []) }
 
-  queue = suspects(findings, criteria)
+  var queue = suspects(findings, criteria)
   var unreported = Heap<Encounter>()
   spec scan = Scan { proposal, neighbors, criteria, findings }
-  for start in 0..queue.size by batch_size {
+  while not queue.is_empty() {
     invariant scan.has_reached(findings, unreported.items())
-    invariant scan.may_go_on_to(queue, start)
-    invariant start < queue.size or unreported.is_empty()
+    invariant scan.is_queue(queue.items())
+    invariant scan.may_go_on_to(queue.items())
+    invariant not queue.is_empty() or unreported.is_empty()
 
-    batch = queue[start..].first_items(batch_size)
-    measured = measure_batch(proposal, path, neighbors, batch, deadline)
+    batch = next_batch(edit queue)
+    learned = examine_batch(proposal, path, neighbors, batch, deadline)
     for at, suspect in batch {
       invariant scan.has_reached(findings, unreported.items())
+      invariant scan.is_queue(queue.items())
+      invariant scan.may_go_on_to(queue.items())
 
-      encounter = measured[at] else continue
-      prove if scan.is_sound() { encounter.clearance >= suspect.floor >= queue[start].floor }
-      finding = Finding.measured(encounter.clearance)
+      progress = learned[at] else continue
+      finding: Finding = match progress {
+        :tightened(floor) => :at_least(max(floor, suspect.floor))
+        :measured(encounter) => :measured(encounter.clearance)
+      }
+
+      prove if scan.is_sound() {
+        finding.is_true_of(proposal.survey.value, neighbors[suspect.index].survey.value)
+          and finding.floor() >= suspect.floor
+      }
+
       findings[suspect.index] = finding
-      if criteria.standing(finding) is not :distant { unreported.push(encounter, is_worse) }
+      if criteria.standing(finding) is :distant { continue }
+      if progress is :measured(encounter) {
+        unreported.push(encounter, is_worse)
+      } else {
+        queue.push(Suspect { ..suspect, floor: finding.floor(), is_tight: true }, is_likelier)
+      }
     }
 
-    next_floor = queue.get(start + batch_size)?.floor else Int.max_value()
+    next_floor = queue.peek()?.floor else Int.max_value()
     while unreported.peek() is some(worst) and worst.clearance < next_floor {
       invariant scan.has_reached(findings, unreported.items())
-      invariant scan.may_go_on_to(queue, start + batch_size)
+      invariant scan.may_go_on_to(queue.items())
 
       announce(worst, report)
       unreported.pop(is_worse)
@@ -158,48 +142,59 @@ fn measure_suspects<E>(
   }
 }
 
-fn measure_batch(
+fn examine_batch(
   proposal: Well,
   path: Frozen<WellPath>,
   neighbors: [Well],
   batch: [Suspect],
   deadline: MonotonicTime,
-) -> List<Encounter?> {
+) -> List<Progress?> {
   proved require is_path_of(path.value, proposal.survey.value)
   proved require every suspect in batch { suspect.index < neighbors.size }
 
   claim result.size == batch.size
   claim every at, suspect in batch {
-    if result[at] is some(found) { found.is_with(proposal, neighbors[suspect.index]) }
+    if result[at] is some(progress) { progress.is_true_of(proposal, neighbors[suspect.index]) }
   }
 
-  tasks.map(
-    batch,
-    suspect => before(deadline, () => measure(proposal, path, neighbors[suspect.index])),
-  )
+  tasks.map(batch, suspect => before(deadline, () => {
+    examine(proposal, path, neighbors[suspect.index], suspect.is_tight)
+  }))
 }
 
 // Claims can name this function's calls, but not those of `report`.
 fn announce<E>(encounter: Encounter, report: fn(Encounter) fails E) fails E { report(encounter) }
 
-// A neighbor that hasn't been ruled out, and the least clearance that it could have.
-data Suspect { index: Size, floor: Int }
+// A neighbor that hasn't been ruled out, and the least clearance that it could have. That comes
+// from the whole envelopes at first, and is tight once it comes from their sections.
+data Suspect { index: Size, floor: Int, is_tight: Bool = false }
 
-// The likeliest problems come first.
-fn suspects(findings: [Finding], criteria: Criteria) -> List<Suspect> {
-  claim every suspect in result {
+fn suspects(findings: [Finding], criteria: Criteria) -> Heap<Suspect> {
+  claim is_heap(result.items(), is_likelier)
+  claim every suspect in result.items() {
     suspect.index < findings.size and suspect.floor == findings[suspect.index].floor()
   }
 
-  claim every later in 0..result.size {
-    every earlier in 0..later { result[earlier].floor <= result[later].floor }
-  }
-
-  List
+  unchecked = List
     .filled_by(findings.size, index => Suspect { index, floor: findings[index].floor() })
     .filter(suspect => criteria.standing(findings[suspect.index]) is :unchecked)
-    .sorted_by(suspect => suspect.floor)
+  Heap.of(unchecked, is_likelier)
 }
+
+fn next_batch(edit queue: Heap<Suspect>) -> List<Suspect> {
+  claim if is_heap((old queue).items(), is_likelier) { is_heap(queue.items(), is_likelier) }
+  claim every suspect in result { (old queue).items().has(suspect) }
+  claim every suspect in queue.items() { (old queue).items().has(suspect) }
+
+  var batch = List<Suspect>()
+  for _ in 0..batch_size {
+    if queue.pop(is_likelier) is some(suspect) { batch.push(suspect) }
+  }
+
+  batch
+}
+
+fn is_likelier(a: Suspect, b: Suspect) -> Bool { a.floor < b.floor }
 
 fn is_worse(a: Encounter, b: Encounter) -> Bool {
   (a.clearance, a.neighbor[..]) < (b.clearance, b.neighbor[..])
@@ -213,22 +208,23 @@ fn before<T>(deadline: MonotonicTime, work: fn() -> T?) -> T? {
 
 fn path_of(well: Well) -> Frozen<WellPath>? { reuse.path_of(well.name, well.survey) }
 
-fn tighter_floor(proposal: Well, path: Frozen<WellPath>, neighbor: Well) -> Int? {
-  claim if is_path_of(path.value, proposal.survey.value) and result is some(floor) {
-    has_room(proposal.survey.value, neighbor.survey.value, floor)
+type Progress = tightened(floor: Int) | measured(Encounter)
+
+// Sections rule out more neighbors than whole envelopes do, and rank the rest better. So a neighbor
+// is only measured once its floor is tight.
+fn examine(proposal: Well, path: Frozen<WellPath>, neighbor: Well, is_tight: Bool) -> Progress? {
+  claim if is_path_of(path.value, proposal.survey.value) and result is some(progress) {
+    progress.is_true_of(proposal, neighbor)
   }
 
-  reuse.floor((proposal.name, neighbor.name), path, try path_of(neighbor))
-}
-
-fn measure(proposal: Well, path: Frozen<WellPath>, neighbor: Well) -> Encounter? {
-  claim if is_path_of(path.value, proposal.survey.value) and result is some(found) {
-    found.is_with(proposal, neighbor)
-  }
-
+  pair = (proposal.name, neighbor.name)
   neighbor_path = try path_of(neighbor)
-  compared = try reuse.compare((proposal.name, neighbor.name), path, neighbor_path)
-  describe(neighbor.name, compared, path.value, neighbor_path.value)
+  if not is_tight {
+    return Progress.tightened(try reuse.floor(pair, path, neighbor_path))
+  }
+
+  compared = try reuse.compare(pair, path, neighbor_path)
+  Progress.measured(describe(neighbor.name, compared, path.value, neighbor_path.value))
 }
 
 fn describe(name: Str, compared: Comparison, proposal: WellPath, neighbor: WellPath) -> Encounter {
@@ -256,6 +252,13 @@ fn depth_along(chord: Chord, fraction: F64) -> Int {
 spec fn Encounter.is_with(self, proposal: Well, neighbor: Well) -> Bool {
   @neighbor == neighbor.name
     and is_clearance(proposal.survey.value, neighbor.survey.value, @clearance)
+}
+
+spec fn Progress.is_true_of(self, proposal: Well, neighbor: Well) -> Bool {
+  match self {
+    :tightened(floor) => has_room(proposal.survey.value, neighbor.survey.value, floor)
+    :measured(encounter) => encounter.is_with(proposal, neighbor)
+  }
 }
 
 pub spec fn are_enclosed(proposal: Well, neighbors: [Well]) -> Bool {

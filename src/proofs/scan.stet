@@ -57,9 +57,21 @@ spec fn Scan.has_reached(self, findings: [Finding], waiting: [Encounter]) -> Boo
         and every next in waiting { follows_those_announced(next) }))
 }
 
-// Whether all that has been announced is worse than the suspects from `next` on could be.
-spec fn Scan.may_go_on_to(self, queue: [Suspect], next: Int) -> Bool {
-  if @is_sound() and 0 <= next < queue.size {
-    every announce(earlier, _) returned _ { earlier.clearance < queue[next].floor }
+// Whether these suspects are in order, and each one's floor is true of its neighbor.
+spec fn Scan.is_queue(self, queue: [Suspect]) -> Bool {
+  is_heap(queue, is_likelier) and every suspect in queue {
+    suspect.index < @neighbors.size
+      and if @is_sound() {
+        has_room(@proposal.survey.value, @neighbors[suspect.index].survey.value, suspect.floor)
+      }
+  }
+}
+
+// Whether all that has been announced is worse than these suspects could be.
+spec fn Scan.may_go_on_to(self, queue: [Suspect]) -> Bool {
+  if @is_sound() {
+    every suspect in queue {
+      every announce(earlier, _) returned _ { earlier.clearance < suspect.floor }
+    }
   }
 }
