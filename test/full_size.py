@@ -4,8 +4,10 @@ import math
 import os
 import socket
 import subprocess
+import tempfile
 import time
 from concurrent.futures import ThreadPoolExecutor
+from contextlib import contextmanager
 
 PORT = int(os.environ["PORT"])
 MAX_ROWS = 10_000
@@ -101,19 +103,43 @@ def full_field():
     assert [room for room in everything if room < 100] == clearances(checks[0][0])
 
 
-def main():
-    command = [os.environ["PROGRAM"], "--listen", f"127.0.0.1:{PORT}"]
-    server = subprocess.Popen(command, stdout=subprocess.PIPE)
+def small_machine():
+    """The wells take a quarter of the memory, but their paths would take more than all of it."""
+    with ThreadPoolExecutor(10) as pool:
+        pads = list(pool.map(add_pad, range(MAX_WELLS // 100)))
+    client = Client()
+    for handle in pads[55][:3]:
+        assert client.check(handle, 5, 100_000)[1].endswith("unchecked=0")
+
+    # A tight coil has the most chords that a survey can.
+    coil = [f"{2 * i} 90 {i * 179 % 360}" for i in range(MAX_ROWS)]
+    assert client.ask(f"REPLACE {pads[0][0]} coil drilled 0 0 0 0 0", *coil, "END") == "OK"
+
+
+@contextmanager
+def new_server(**settings):
+    data = tempfile.mkdtemp(dir=".")
+    command = [os.environ["PROGRAM"], "--listen", f"127.0.0.1:{PORT}", "--data", data]
+    server = subprocess.Popen(command, stdout=subprocess.PIPE, env=os.environ | settings)
     try:
         assert server.stdout.readline().startswith(b"listening")
-        for scene in (longest_surveys, full_field):
-            started = time.monotonic()
-            scene()
-            print(f"{scene.__name__}: {time.monotonic() - started:.1f} s")
+        yield
         server.terminate()
         assert server.wait(10) == 0
     finally:
         server.kill()
+
+
+def main():
+    for scene, settings in [
+        (longest_surveys, {}),
+        (full_field, {}),
+        (small_machine, {"STET_MEMORY": "128M"}),
+    ]:
+        with new_server(**settings):
+            started = time.monotonic()
+            scene()
+            print(f"{scene.__name__}: {time.monotonic() - started:.1f} s")
 
 
 if __name__ == "__main__":
