@@ -103,17 +103,34 @@ def full_field():
     assert [room for room in everything if room < 100] == clearances(checks[0][0])
 
 
+def each_kind_of_request(spare):
+    # A tight coil has about the most chords that a survey can.
+    coil = [f"{2 * i} 90 {i * 179 % 360}" for i in range(MAX_ROWS)]
+    client = Client()
+    assert len(client.listing("LIST")) > 9000
+    assert client.check(spare, 5, 100)[1].endswith("unchecked=0")
+    assert client.ask(f"REMOVE {spare}") == "OK"
+    handle = client.add("coil planned 0 0 0 0 0", coil[:-1])
+    assert client.ask(f"EXTEND {handle}", coil[-1], "END") == "OK"
+    assert client.ask(f"REPLACE {handle} {spare} planned 1 0 0 0 0", *coil, "END") == "OK"
+    assert len(client.listing(f"PATH {handle}")) > 90_000
+
+
 def small_machine():
-    """The wells take a quarter of the memory, but their paths would take more than all of it."""
+    """The wells fit in memory easily, but their paths don't. However the caches were filled, every
+    kind of request still works."""
     with ThreadPoolExecutor(10) as pool:
         pads = list(pool.map(add_pad, range(MAX_WELLS // 100)))
+    each_kind_of_request(pads[0][0])
+
     client = Client()
     for handle in pads[55][:3]:
         assert client.check(handle, 5, 100_000)[1].endswith("unchecked=0")
+    each_kind_of_request(pads[0][1])
 
-    # A tight coil has the most chords that a survey can.
-    coil = [f"{2 * i} 90 {i * 179 % 360}" for i in range(MAX_ROWS)]
-    assert client.ask(f"REPLACE {pads[0][0]} coil drilled 0 0 0 0 0", *coil, "END") == "OK"
+    for pad in pads[1:]:
+        assert client.check(pad[0], 5, 100)[1].endswith("unchecked=0")
+    each_kind_of_request(pads[0][2])
 
 
 @contextmanager
@@ -135,6 +152,7 @@ def main():
         (longest_surveys, {}),
         (full_field, {}),
         (small_machine, {"STET_MEMORY": "128M"}),
+        (small_machine, {"STET_MEMORY": "256M"}),
     ]:
         with new_server(**settings):
             started = time.monotonic()
