@@ -14,9 +14,12 @@ import ./well_path { WellPath }
 
 const max_entries = 100_000
 
-// Each cache's entries may hold this many capsules, which take about 80 bytes each. A path counts
-// again for each comparison that shares it.
-const max_capsules = 4_000_000
+// A cache may use this many bytes, or a twelfth of the memory limit if that's less. It only gives
+// way as entries are added, so it has to leave room for the requests that add them.
+const max_bytes = 320_000_000
+
+// Roughly what a capsule takes. A path counts again for each entry that shares it.
+const capsule_bytes = 80
 
 pub shared port Recent = Cache { conversion, keep_conversion, comparison, keep_comparison }
 
@@ -25,17 +28,15 @@ pub type Pair = (Text, Text)
 
 pub type Cache { conversions: Lru<Text, Frozen<Conversion>>, comparisons: Lru<Pair, Comparison> }
 
-pub fn Cache.new() -> Cache {
-  Cache {
-    conversions: Lru.new(max_entries, max_capsules),
-    comparisons: Lru.new(max_entries, max_capsules),
-  }
+pub fn Cache.new(memory_limit: Int? = none) -> Cache {
+  bytes = if memory_limit is some(limit) { min(max_bytes, limit / 12) } else { max_bytes }
+  Cache { conversions: Lru.new(max_entries, bytes), comparisons: Lru.new(max_entries, bytes) }
 }
 
 fn Cache.conversion(edit self, name: Str) -> Frozen<Conversion>? { @conversions.get(name) }
 
 fn Cache.keep_conversion(edit self, name: Str, take entry: Frozen<Conversion>, may_grow: Bool) {
-  weight = entry.path.capsules.size
+  weight = entry.path.capsules.size * capsule_bytes
   if not may_grow { @conversions.shrink_before_put(weight) }
   _ = @conversions.put(name, entry, weight)
 }
@@ -43,7 +44,7 @@ fn Cache.keep_conversion(edit self, name: Str, take entry: Frozen<Conversion>, m
 fn Cache.comparison(edit self, pair: Pair) -> Comparison? { @comparisons.get(pair) }
 
 fn Cache.keep_comparison(edit self, pair: Pair, take entry: Comparison, may_grow: Bool) {
-  weight = entry.capsule_count()
+  weight = entry.capsule_count() * capsule_bytes
   if not may_grow { @comparisons.shrink_before_put(weight) }
   _ = @comparisons.put(pair, entry, weight)
 }
