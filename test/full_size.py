@@ -72,6 +72,24 @@ def longest_surveys():
         assert client.ask(f"REMOVE {handle}") == "OK"
 
 
+def timed_check(client, handle, reach):
+    started = time.monotonic()
+    assert client.check(handle, 5, reach)[1].startswith("VERDICT clear")
+    return time.monotonic() - started
+
+
+def rechecks():
+    """Long wells slant side by side, so that none can be ruled out by its envelope alone."""
+    client = Client()
+    rows = [f"{2 * i} 60 45" for i in range(MAX_ROWS - 50)]
+    for i in range(60):
+        client.add(f"rig-{i} drilled 0 {500 + 10 * i} 0 0 1", rows)
+    plan = client.add("plan planned 0 0 0 0 1", rows)
+    first = timed_check(client, plan, 5)
+    again = min(timed_check(client, plan, 5) for _ in range(5))
+    assert again < first / 4, (again, first)
+
+
 def add_pad(pad):
     """Adds 100 wells of 3 km, which fan out from a ring of wellheads."""
     client = Client()
@@ -150,6 +168,7 @@ def new_server(**settings):
 def main():
     for scene, settings in [
         (longest_surveys, {}),
+        (rechecks, {}),
         (full_field, {}),
         (small_machine, {"STET_MEMORY": "128M"}),
         (small_machine, {"STET_MEMORY": "256M"}),
