@@ -82,12 +82,21 @@ def rechecks():
     """Long wells slant side by side, so that none can be ruled out by its envelope alone."""
     client = Client()
     rows = [f"{2 * i} 60 45" for i in range(MAX_ROWS - 50)]
-    for i in range(60):
-        client.add(f"rig-{i} drilled 0 {500 + 10 * i} 0 0 1", rows)
-    plan = client.add("plan planned 0 0 0 0 1", rows)
-    first = timed_check(client, plan, 5)
-    again = min(timed_check(client, plan, 5) for _ in range(5))
-    assert again < first / 4, (again, first)
+    rigs = [client.add(f"rig-{i} drilled 0 {500 + 10 * i} 0 0 1", rows) for i in range(60)]
+    depth = 2 * len(rows)
+
+    # The short range rules every neighbor out, and the long one measures them all.
+    for reach in (5, 5000):
+        plan = client.add(f"plan-{reach} planned 0 0 0 0 1", rows)
+        first = timed_check(client, plan, reach)
+        for extended in ([], [plan], rigs, [plan] + rigs):
+            times = []
+            for _ in range(5):  # The best of several, since a busy machine may slow any one.
+                depth += 1
+                for handle in extended:
+                    assert client.ask(f"EXTEND {handle}", f"{depth} 60 45", "END") == "OK"
+                times.append(timed_check(client, plan, reach))
+            assert min(times) < first / 4, (reach, len(extended), min(times), first)
 
 
 def add_pad(pad):
