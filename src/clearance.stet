@@ -37,9 +37,35 @@ pub fn envelope_floor(a: Envelope, b: Envelope) -> Int {
 pub fn section_floor(proposal: WellPath, neighbor: WellPath) -> Int {
   claim keeps_away(proposal, neighbor, result)
 
-  (ours, theirs) = nearest_sections(proposal, neighbor)
-  least = envelope_floor(proposal.sections[ours], neighbor.sections[theirs])
-  proof section_floors_hold(proposal, neighbor, least)
+  floor_below(proposal, neighbor, Settled { ours: 0, theirs: 0 }, Int.max_value())
+}
+
+// Lowers a floor of the settled parts, so that it holds for the whole paths.
+pub fn floor_below(proposal: WellPath, neighbor: WellPath, settled: Settled, so_far: Int) -> Int {
+  proved require settled.ours <= proposal.capsules.size, settled.theirs <= neighbor.capsules.size
+  proved require every i in 0..settled.ours {
+    every j in 0..settled.theirs {
+      between(proposal.capsules[i], neighbor.capsules[j]) >= so_far
+    }
+  }
+
+  claim keeps_away(proposal, neighbor, result)
+
+  var least = so_far
+  for ours, a in proposal.sections {
+    invariant least <= so_far
+    invariant every done in 0..ours {
+      every theirs in settled.first_new_section(done)..neighbor.sections.size {
+        envelope_floor(proposal.sections[done], neighbor.sections[theirs]) >= least
+      }
+    }
+
+    for theirs in settled.first_new_section(ours)..neighbor.sections.size {
+      least = min(least, envelope_floor(a, neighbor.sections[theirs]))
+    }
+  }
+
+  proof floor_holds_in_sections(proposal, neighbor)
   least
 }
 
@@ -134,6 +160,12 @@ pub fn find_closest(proposal: WellPath, neighbor: WellPath) -> Approach {
 
 // The number of capsules at the top of each path that have already been compared with each other.
 pub data Settled { ours: Size, theirs: Size }
+
+// The neighbor's first section that may not have been wholly compared with this one of the
+// proposal.
+fn Settled.first_new_section(self, ours: Size) -> Size {
+  if ours < @ours / section_size { @theirs / section_size } else { 0 }
+}
 
 // Finds the closest approach, given one that nothing in the settled parts beats.
 pub fn search_below(

@@ -1,5 +1,5 @@
 // A closest approach together with the paths that it's about, so that a recheck can build on it.
-import ./clearance { Approach, Settled, is_closest, keeps_away }
+import ./clearance { Approach, Settled, is_closest }
 import ./well_path { WellPath }
 
 // How much of an earlier comparison still held.
@@ -47,17 +47,4 @@ fn Comparison.settled_in(self, proposal: WellPath, neighbor: WellPath) -> Settle
     ours: @proposal.capsules.common_prefix(proposal.capsules).size,
     theirs: @neighbor.capsules.common_prefix(neighbor.capsules).size,
   }
-}
-
-// A lower bound on the clearance, which is exact if neither path has changed since `earlier`.
-pub fn floor(proposal: WellPath, neighbor: WellPath, earlier: Comparison?) -> Int {
-  claim keeps_away(proposal, neighbor, result)
-
-  if earlier is some(source)
-      and source.proposal.value == proposal
-      and source.neighbor.value == neighbor {
-    return source.closest.clearance
-  }
-
-  clearance.section_floor(proposal, neighbor)
 }

@@ -43,8 +43,8 @@ pub fn replace_well(handle: Str, upload: Upload) {
 pub fn remove_well(handle: Str) { change((state, _) => state.remove(handle)) }
 
 fn convert(upload: Upload) -> Converted {
-  path = reuse.path_of(upload.name, upload.survey) else fail Refusal.busy
-  Converted(upload.name, upload.kind, upload.survey, path.value)
+  conversion = reuse.convert(upload.name, upload.survey) else fail Refusal.busy
+  Converted(upload.name, upload.kind, upload.survey, conversion.path.value)
 }
 
 type Outcome<T: Copy + Owned> = saved(T) | refused(Refusal)

@@ -6,9 +6,11 @@
 import cores
 import lru { Lru }
 import server/config
-import ./clearance { is_closest, keeps_away }
+import ./clearance { is_closest }
 import ./comparison { Comparison }
-import ./conversion { Conversion, is_path_of }
+import ./conversion { Conversion }
+import ./floor { Floor }
+import ./room { has_room }
 import ./survey { Survey }
 import ./well_path { WellPath }
 
@@ -18,19 +20,35 @@ const max_entries = 100_000
 // way as entries are added, so it has to leave room for the requests that add them.
 const max_bytes = 320_000_000
 
-// Roughly what a capsule takes. A path counts again for each entry that shares it.
+// Roughly what each takes. A path or a survey counts again for each entry that shares it.
 const capsule_bytes = 80
+const row_bytes = 24
 
-pub shared port Recent = Cache { conversion, keep_conversion, comparison, keep_comparison }
+pub shared port Recent = Cache {
+  conversion,
+  keep_conversion,
+  floor,
+  keep_floor,
+  comparison,
+  keep_comparison,
+}
 
 // The names of a proposal and a neighbor.
 pub type Pair = (Text, Text)
 
-pub type Cache { conversions: Lru<Text, Frozen<Conversion>>, comparisons: Lru<Pair, Comparison> }
+pub type Cache {
+  conversions: Lru<Text, Frozen<Conversion>>,
+  floors: Lru<Pair, Floor>,
+  comparisons: Lru<Pair, Comparison>,
+}
 
 pub fn Cache.new(memory_limit: Int? = none) -> Cache {
   bytes = if memory_limit is some(limit) { min(max_bytes, limit / 12) } else { max_bytes }
-  Cache { conversions: Lru.new(max_entries, bytes), comparisons: Lru.new(max_entries, bytes) }
+  Cache {
+    conversions: Lru.new(max_entries, bytes),
+    floors: Lru.new(max_entries, bytes),
+    comparisons: Lru.new(max_entries, bytes),
+  }
 }
 
 fn Cache.conversion(edit self, name: Str) -> Frozen<Conversion>? { @conversions.get(name) }
@@ -39,6 +57,14 @@ fn Cache.keep_conversion(edit self, name: Str, take entry: Frozen<Conversion>, m
   weight = entry.path.capsules.size * capsule_bytes
   if not may_grow { @conversions.shrink_before_put(weight) }
   _ = @conversions.put(name, entry, weight)
+}
+
+fn Cache.floor(edit self, pair: Pair) -> Floor? { @floors.get(pair) }
+
+fn Cache.keep_floor(edit self, pair: Pair, take entry: Floor, may_grow: Bool) {
+  weight = entry.row_count() * row_bytes
+  if not may_grow { @floors.shrink_before_put(weight) }
+  _ = @floors.put(pair, entry, weight)
 }
 
 fn Cache.comparison(edit self, pair: Pair) -> Comparison? { @comparisons.get(pair) }
@@ -53,22 +79,28 @@ fn Cache.keep_comparison(edit self, pair: Pair, take entry: Comparison, may_grow
 // These return none if the task is canceled or past its deadline, or the server is overloaded.
 // Their claims hold whatever is in the cache.
 
-pub fn path_of(name: Str, survey: Frozen<Survey>) -> Frozen<WellPath>? {
-  claim if result is some(path) { is_path_of(path.value, survey.value) }
+pub fn convert(name: Str, survey: Frozen<Survey>) -> Frozen<Conversion>? {
+  claim if result is some(found) { found.survey.value == survey.value }
 
   earlier = Recent.conversion(name)
-  if earlier is some(entry) and entry.survey == survey { return entry.path }
+  if earlier is some(entry) and entry.survey == survey { return entry }
 
   current = try cores.compute(() => Frozen.of(Conversion(survey, earlier)))
   Recent.keep_conversion(name, current, config.has_memory_for_growth())
-  current.path
+  current
 }
 
-pub fn floor(pair: Pair, proposal: Frozen<WellPath>, neighbor: Frozen<WellPath>) -> Int? {
-  claim if result is some(least) { keeps_away(proposal.value, neighbor.value, least) }
+// The neighbor is only converted if one of the two has changed.
+pub fn floor_between(pair: Pair, proposal: Frozen<Conversion>, neighbor: Frozen<Survey>) -> Int? {
+  claim if result is some(least) { has_room(proposal.survey.value, neighbor.value, least) }
 
-  earlier = Recent.comparison(pair)
-  cores.compute(() => comparison.floor(proposal.value, neighbor.value, earlier))
+  earlier = Recent.floor(pair)
+  if earlier is some(entry) and entry.is_about(proposal.survey, neighbor) { return entry.least }
+
+  converted = try convert(pair.1, neighbor)
+  current = try cores.compute(() => Floor(proposal.value, converted.value, earlier))
+  Recent.keep_floor(pair, current, config.has_memory_for_growth())
+  current.least
 }
 
 pub fn compare(pair: Pair, proposal: Frozen<WellPath>, neighbor: Frozen<WellPath>) -> Comparison? {

@@ -4,7 +4,7 @@ part proofs/scan
 import tasks
 import ./clearance
 import ./comparison { Comparison, Reused }
-import ./conversion { is_path_of }
+import ./conversion { Conversion }
 import ./geometry
 import ./reuse
 import ./room { has_room, is_clearance }
@@ -64,23 +64,23 @@ pub fn run<E>(
   )
   proof envelopes_leave_room(proposal, neighbors)
 
-  path = before(deadline, () => path_of(proposal)) else return findings
+  ours = before(deadline, () => conversion_of(proposal)) else return findings
 
-  measure_suspects(proposal, path, neighbors, edit findings, criteria, deadline, report)
+  measure_suspects(proposal, ours, neighbors, edit findings, criteria, deadline, report)
   findings
 }
 
 // Always works on the lowest floors, so that a far neighbor doesn't hold up a near one.
 fn measure_suspects<E>(
   proposal: Well,
-  path: Frozen<WellPath>,
+  ours: Frozen<Conversion>,
   neighbors: [Well],
   edit findings: List<Finding>,
   criteria: Criteria,
   deadline: MonotonicTime,
   report: fn(Encounter) fails E,
 ) fails E {
-  proved require is_path_of(path.value, proposal.survey.value), findings.size == neighbors.size
+  proved require ours.survey.value == proposal.survey.value, findings.size == neighbors.size
 
   claim findings.size == neighbors.size
   claim if are_true(old findings, proposal, neighbors) { are_true(findings, proposal, neighbors) }
@@ -105,7 +105,7 @@ fn measure_suspects<E>(
     invariant not queue.is_empty() or unreported.is_empty()
 
     batch = next_batch(edit queue)
-    learned = examine_batch(proposal, path, neighbors, batch, deadline)
+    learned = examine_batch(proposal, ours, neighbors, batch, deadline)
     for at, suspect in batch {
       invariant scan.has_reached(findings, unreported.items())
       invariant scan.is_queue(queue.items())
@@ -144,12 +144,12 @@ fn measure_suspects<E>(
 
 fn examine_batch(
   proposal: Well,
-  path: Frozen<WellPath>,
+  ours: Frozen<Conversion>,
   neighbors: [Well],
   batch: [Suspect],
   deadline: MonotonicTime,
 ) -> List<Progress?> {
-  proved require is_path_of(path.value, proposal.survey.value)
+  proved require ours.survey.value == proposal.survey.value
   proved require every suspect in batch { suspect.index < neighbors.size }
 
   claim result.size == batch.size
@@ -158,7 +158,7 @@ fn examine_batch(
   }
 
   tasks.map(batch, suspect => before(deadline, () => {
-    examine(proposal, path, neighbors[suspect.index], suspect.is_tight)
+    examine(proposal, ours, neighbors[suspect.index], suspect.is_tight)
   }))
 }
 
@@ -206,25 +206,26 @@ fn before<T>(deadline: MonotonicTime, work: fn() -> T?) -> T? {
   if time_left > 0s { tasks.limit_waits(time_left, work) } else { none }
 }
 
-fn path_of(well: Well) -> Frozen<WellPath>? { reuse.path_of(well.name, well.survey) }
+fn conversion_of(well: Well) -> Frozen<Conversion>? { reuse.convert(well.name, well.survey) }
 
 type Progress = tightened(floor: Int) | measured(Encounter)
 
 // Sections rule out more neighbors than whole envelopes do, and rank the rest better. So a neighbor
 // is only measured once its floor is tight.
-fn examine(proposal: Well, path: Frozen<WellPath>, neighbor: Well, is_tight: Bool) -> Progress? {
-  claim if is_path_of(path.value, proposal.survey.value) and result is some(progress) {
+fn examine(proposal: Well, ours: Frozen<Conversion>, neighbor: Well, is_tight: Bool) -> Progress? {
+  claim if ours.survey.value == proposal.survey.value and result is some(progress) {
     progress.is_true_of(proposal, neighbor)
   }
 
   pair = (proposal.name, neighbor.name)
-  neighbor_path = try path_of(neighbor)
   if not is_tight {
-    return Progress.tightened(try reuse.floor(pair, path, neighbor_path))
+    return Progress.tightened(try reuse.floor_between(pair, ours, neighbor.survey))
   }
 
-  compared = try reuse.compare(pair, path, neighbor_path)
-  Progress.measured(describe(neighbor.name, compared, path.value, neighbor_path.value))
+  theirs = try conversion_of(neighbor)
+  compared = try reuse.compare(pair, ours.path, theirs.path)
+  prove is_clearance(ours.survey.value, theirs.survey.value, compared.closest.clearance)
+  Progress.measured(describe(neighbor.name, compared, ours.path.value, theirs.path.value))
 }
 
 fn describe(name: Str, compared: Comparison, proposal: WellPath, neighbor: WellPath) -> Encounter {

@@ -77,6 +77,13 @@ pub fn Survey.extended(self, more: [Row]) -> Survey fails Flaw {
   }
 }
 
+// Whether this is `upper`, with none or more rows added.
+pub fn Survey.continues(self, upper: Survey) -> Bool {
+  @wellhead == upper.wellhead
+    and @uncertainty == upper.uncertainty
+    and @rows.first_items(upper.rows.size) == upper.rows
+}
+
 pub fn Survey.total_depth(self) -> Depth { @rows[@rows.size - 1].depth }
 
 spec fn is_first_out_of_order(rows: [Row], at: Int) -> Bool {

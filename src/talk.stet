@@ -120,7 +120,8 @@ fn send_now(edit connection: Connection, line: Str) {
 
 fn send_path(edit connection: Connection, handle: Str) {
   well = database.state().well(handle)
-  path = reuse.path_of(well.name, well.survey) else fail Refusal.busy
+  conversion = reuse.convert(well.name, well.survey) else fail Refusal.busy
+  path = conversion.path
   uncertainty = well.survey.uncertainty
   connection.send("OK {path.capsules.size + 1}\n")
   connection.send(

@@ -48,13 +48,3 @@ proof fn floor_holds_in_sections(proposal: WellPath, neighbor: WellPath) {
     floor_holds(proposal.sections[i / section_size], neighbor.sections[j / section_size], a, b)
   }
 }
-
-proof fn section_floors_hold(proposal: WellPath, neighbor: WellPath, least: Int) {
-  require every a in proposal.sections {
-    every b in neighbor.sections { envelope_floor(a, b) >= least }
-  }
-
-  claim keeps_away(proposal, neighbor, least)
-
-  floor_holds_in_sections(proposal, neighbor)
-}

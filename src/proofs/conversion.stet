@@ -13,3 +13,11 @@ proof fn upper_course_is_kept(wellhead: Wellhead, rows: [Row], count: Int) {
 
   if count < rows.size { upper_course_is_kept(wellhead, rows[..rows.size - 1], count) }
 }
+
+pub proof fn upper_capsules_are_kept(upper: Survey, longer: Survey) {
+  require longer.continues(upper)
+
+  claim capsules_of(upper).is_prefix_of(capsules_of(longer))
+
+  upper_course_is_kept(longer.wellhead, longer.rows, upper.rows.size)
+}
