@@ -47,24 +47,13 @@ fn convert(upload: Upload) -> Converted {
   Converted(upload.name, upload.kind, upload.survey, conversion.path.value)
 }
 
-type Outcome<T: Copy + Owned> = saved(T) | refused(Refusal)
-
-// The store can't pass on a Refusal, so this carries one out in the result.
 fn change<T: Copy + Owned>(
   apply: pure fn(edit State, edit Tx) -> T fails Refusal uses nothing,
 ) -> T {
-  outcome = database.change(rules.no_caller(), (state, tx) => {
+  database.change(rules.no_caller(), (state, tx) => {
     // No change saves a well whose envelope leaves out any of its survey.
     claim if (old state).is_valid() { state.is_valid() }
 
-    Outcome<T>.saved(apply(edit state, edit tx)) catch refusal {
-      tx.rollback()
-      Outcome<T>.refused(refusal)
-    }
+    apply(edit state, edit tx)
   })
-
-  match outcome {
-    :saved(value) => value
-    :refused(refusal) => fail refusal
-  }
 }
