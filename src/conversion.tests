@@ -157,6 +157,16 @@ test "an envelope is what earlier releases saved" {
   expect envelope.radius == 4993
 }
 
+test "so is the envelope of a well that starts above the grid, and at an angle" {
+  survey = Survey(Wellhead { north: 0, east: 0, down: -30 * meter }, samples.exact, [
+    Row { depth: 0, inclination: 60_000, azimuth: 90_000 },
+    Row { depth: 100 * meter, inclination: 60_000, azimuth: 90_000 },
+  ])
+  bounds = convert(survey).envelope.bounds
+  expect bounds.low == Point { north: 0, east: 0, down: -30_000 }
+  expect bounds.high == Point { north: 0, east: 86_603, down: 20_000 }
+}
+
 test "an extension keeps every station, and a correction keeps those above it" {
   upper: List<(Int, Int, Int)> = [(100, 0, 0), (200, 10, 0), (300, 20, 5)]
   earlier = Conversion(Frozen.of(survey_at(0, 0, upper)))
