@@ -82,6 +82,11 @@ fn Cache.keep_comparison(edit self, pair: Pair, take entry: Comparison, may_grow
 pub fn convert(name: Str, survey: Frozen<Survey>) -> Frozen<Conversion>? {
   claim if result is some(found) { found.survey.value == survey.value }
 
+  // It builds on whatever is cached for this well.
+  claim before Conversion.new(_, source) {
+    any Recent.conversion(key) returned entry { key == name and identical(entry, source) }
+  }
+
   earlier = Recent.conversion(name)
   if earlier is some(entry) and entry.survey == survey { return entry }
 
