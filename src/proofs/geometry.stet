@@ -57,15 +57,19 @@ pub proof fn larger_boxes_are_no_further_apart(
 
   claim gap_between(outer_a, outer_b) <= gap_between(a, b)
 
-  // The gap is no wider on any of the three axes.
+  // The gap is no wider to the north.
   squares_keep_order(
     axis_gap(outer_a.low.north, outer_a.high.north, outer_b.low.north, outer_b.high.north),
     axis_gap(a.low.north, a.high.north, b.low.north, b.high.north),
   )
+
+  // Nor to the east.
   squares_keep_order(
     axis_gap(outer_a.low.east, outer_a.high.east, outer_b.low.east, outer_b.high.east),
     axis_gap(a.low.east, a.high.east, b.low.east, b.high.east),
   )
+
+  // Nor downward.
   squares_keep_order(
     axis_gap(outer_a.low.down, outer_a.high.down, outer_b.low.down, outer_b.high.down),
     axis_gap(a.low.down, a.high.down, b.low.down, b.high.down),
