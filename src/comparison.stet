@@ -1,5 +1,5 @@
 // A closest approach together with the paths that it's about, so that a recheck can build on it.
-import ./clearance { Approach, Settled, is_closest }
+import ./search { Approach, Settled, is_closest }
 import ./well_path { WellPath }
 
 // How much of an earlier comparison still held.
@@ -20,7 +20,7 @@ pub fn Comparison.new(
   earlier: Comparison? = none,
 ) -> Comparison {
   // Whatever is reused, the answer is that of a search from scratch.
-  claim result.closest == clearance.find_closest(proposal.value, neighbor.value)
+  claim result.closest == search.find_closest(proposal.value, neighbor.value)
 
   if earlier is some(source) {
     settled = source.settled_in(proposal.value, neighbor.value)
@@ -31,12 +31,12 @@ pub fn Comparison.new(
         return Comparison { proposal, neighbor, closest: source.closest, reused: :all }
       }
 
-      closest = clearance.search_below(proposal.value, neighbor.value, settled, source.closest)
+      closest = search.search_below(proposal.value, neighbor.value, settled, source.closest)
       return Comparison { proposal, neighbor, closest, reused: :upper }
     }
   }
 
-  closest = clearance.find_closest(proposal.value, neighbor.value)
+  closest = search.find_closest(proposal.value, neighbor.value)
   Comparison { proposal, neighbor, closest, reused: :nothing }
 }
 

@@ -1,6 +1,6 @@
 // A lower bound on a clearance, together with the surveys that it's about, so that a recheck can
 // build on it. A check has many more floors than comparisons, so a floor doesn't keep the paths.
-import ./clearance { Settled }
+import ./search { Settled }
 import ./conversion { Conversion, capsules_of }
 import ./room { has_room }
 import ./survey { Survey }
@@ -25,9 +25,9 @@ pub fn Floor.new(proposal: Conversion, neighbor: Conversion, earlier: Floor? = n
       and neighbor.survey.continues(source.neighbor.value) {
     proof conversion.upper_capsules_are_kept(source.proposal.value, proposal.survey.value)
     proof conversion.upper_capsules_are_kept(source.neighbor.value, neighbor.survey.value)
-    clearance.floor_below(ours.value, theirs.value, source.capsule_counts, source.least)
+    search.floor_below(ours.value, theirs.value, source.capsule_counts, source.least)
   } else {
-    clearance.section_floor(ours.value, theirs.value)
+    search.section_floor(ours.value, theirs.value)
   }
 
   capsule_counts = Settled { ours: ours.capsules.size, theirs: theirs.capsules.size }

@@ -6,7 +6,7 @@
 import cores
 import lru { Lru }
 import server/config
-import ./clearance { is_closest }
+import ./search { is_closest }
 import ./comparison { Comparison }
 import ./conversion { Conversion }
 import ./floor { Floor }

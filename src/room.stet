@@ -1,6 +1,6 @@
 // The room between two surveys, as claims speak of it. Nothing here runs, so it has no shortcuts:
 // it takes every pair of capsules, with no envelopes and no cache.
-import ./clearance { between }
+import ./measure { between }
 import ./conversion { capsules_of }
 import ./geometry
 import ./survey { Survey }

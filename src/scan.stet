@@ -2,7 +2,7 @@
 part proofs/scan
 
 import tasks
-import ./clearance
+import ./measure
 import ./comparison { Comparison, Reused }
 import ./conversion { Conversion }
 import ./geometry
@@ -60,7 +60,7 @@ pub fn run<E>(
 
   deadline = Clock.monotonic() + time_limit
   var findings = neighbors.map(
-    neighbor => Finding.at_least(clearance.envelope_floor(proposal.envelope, neighbor.envelope))
+    neighbor => Finding.at_least(measure.envelope_floor(proposal.envelope, neighbor.envelope))
   )
   proof envelopes_leave_room(proposal, neighbors)
 

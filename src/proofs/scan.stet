@@ -7,7 +7,7 @@ proof fn envelopes_leave_room(proposal: Well, neighbors: [Well]) {
       has_room(
         proposal.survey.value,
         neighbor.survey.value,
-        clearance.envelope_floor(proposal.envelope, neighbor.envelope),
+        measure.envelope_floor(proposal.envelope, neighbor.envelope),
       )
     }
   } by {
@@ -18,14 +18,14 @@ proof fn envelopes_leave_room(proposal: Well, neighbors: [Well]) {
 proof fn envelope_leaves_room(proposal: Well, neighbor: Well) {
   require proposal.is_enclosed(), neighbor.is_enclosed()
 
-  spec floor = clearance.envelope_floor(proposal.envelope, neighbor.envelope)
+  spec floor = measure.envelope_floor(proposal.envelope, neighbor.envelope)
 
   claim has_room(proposal.survey.value, neighbor.survey.value, floor)
 
   prove every a in conversion.capsules_of(proposal.survey.value) {
-    every b in conversion.capsules_of(neighbor.survey.value) { clearance.between(a, b) >= floor }
+    every b in conversion.capsules_of(neighbor.survey.value) { measure.between(a, b) >= floor }
   } by {
-    clearance.floor_holds(proposal.envelope, neighbor.envelope, a, b)
+    measure.floor_holds(proposal.envelope, neighbor.envelope, a, b)
   }
 }
 

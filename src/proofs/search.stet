@@ -1,4 +1,4 @@
-part of clearance
+part of search
 
 // Greater uncertainty, in either well or both, never improves their clearance.
 pub proof fn uncertainty_never_helps(
@@ -25,19 +25,6 @@ pub proof fn uncertainty_never_helps(
   ) <= closest.clearance
 }
 
-pub proof fn floor_holds(around_a: Envelope, around_b: Envelope, a: Capsule, b: Capsule) {
-  require around_a.encloses(a), around_b.encloses(b)
-
-  claim envelope_floor(around_a, around_b) <= between(a, b)
-
-  geometry.larger_boxes_are_no_further_apart(
-    around_a.bounds,
-    around_b.bounds,
-    a.chord.segment.bounds(),
-    b.chord.segment.bounds(),
-  )
-}
-
 proof fn floor_holds_in_sections(proposal: WellPath, neighbor: WellPath) {
   claim every i, a in proposal.capsules {
     every j, b in neighbor.capsules {
@@ -45,6 +32,11 @@ proof fn floor_holds_in_sections(proposal: WellPath, neighbor: WellPath) {
         >= envelope_floor(proposal.sections[i / section_size], neighbor.sections[j / section_size])
     }
   } by {
-    floor_holds(proposal.sections[i / section_size], neighbor.sections[j / section_size], a, b)
+    measure.floor_holds(
+      proposal.sections[i / section_size],
+      neighbor.sections[j / section_size],
+      a,
+      b,
+    )
   }
 }

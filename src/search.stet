@@ -1,21 +1,9 @@
 // Finds where two paths come closest, allowing for their uncertainty.
-part proofs/clearance
+part proofs/search
 
-import ./geometry
+import ./measure { between, envelope_floor }
 import ./uncertainty { Uncertainty }
-import ./well_path { Capsule, Chord, Envelope, WellPath, chord_error, section_size }
-
-// The room between two capsules. It's negative if they overlap.
-pub fn between(a: Capsule, b: Capsule) -> Int {
-  // Both uncertainties, both curves and the clearance all fit between the chords.
-  claim a.radius + chord_error + result + chord_error + b.radius
-    <= geometry.distance(a.chord.segment, b.chord.segment)
-
-  claim result >= envelope_floor(a.envelope(), b.envelope())
-  claim never panics
-
-  geometry.distance(a.chord.segment, b.chord.segment) - a.radius - b.radius - 2 * chord_error
-}
+import ./well_path { Capsule, Chord, Envelope, WellPath, section_size }
 
 // Whether every part of one path has at least this much clearance from every part of the other.
 pub spec fn keeps_away(proposal: WellPath, neighbor: WellPath, least: Int) -> Bool {
@@ -28,10 +16,6 @@ pub spec fn keeps_away(proposal: WellPath, neighbor: WellPath, least: Int) -> Bo
 
 // ## Floors
 // A floor is a quick lower bound on a clearance.
-
-pub fn envelope_floor(a: Envelope, b: Envelope) -> Int {
-  geometry.gap_between(a.bounds, b.bounds) - a.radius - b.radius - 2 * chord_error
-}
 
 // This is tighter than the floor between the whole paths' envelopes.
 pub fn section_floor(proposal: WellPath, neighbor: WellPath) -> Int {

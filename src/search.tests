@@ -1,6 +1,7 @@
 import ./samples { Sketch, convert, survey_at }
 import ./survey { Survey }
 import ./units { meter }
+import ./well_path { chord_error }
 
 test "parallel wells are closest at the bottom, where they're least certain" {
   uncertainty = Uncertainty { at_wellhead: 500, per_kilometer: 2 * meter }
