@@ -11,7 +11,7 @@ test "a recheck reuses what's unchanged, unless the closest approach has gone" {
     ([(300, 20, 90), (330, 18, 90)], :nothing),
   ]
   for (rows, reused) in surveys {
-    latest = Comparison(plan, Frozen.of(convert(survey_at(0, 0, rows))), latest)
+    latest = Comparison(:clearance, plan, Frozen.of(convert(survey_at(0, 0, rows))), latest)
     expect latest?.reused == reused
   }
 }
@@ -20,12 +20,19 @@ test "a recheck agrees with a check from scratch" (
   first: [Sketch; 2],
   revisions: [(Bool, Revision); 4],
 ) {
+  measure = each(Measure.clearance, Measure.factor(0))
   var sketches = first, latest: Comparison? = none
   for (is_proposal, revision) in revisions {
     which = if is_proposal { 0 } else { 1 }
     sketches[which] = sketches[which].revised(revision)
     paths = sketches.map(sketch => Frozen.of(convert(sketch.survey())))
-    latest = Comparison(paths[0], paths[1], latest)
-    expect latest?.closest == Comparison(paths[0], paths[1]).closest
+    latest = Comparison(measure, paths[0], paths[1], latest)
+    expect latest?.closest == Comparison(measure, paths[0], paths[1]).closest
   }
+}
+
+test "a comparison by one measure isn't reused for another" {
+  paths = [0, 30].map(east => Frozen.of(convert(survey_at(0, east, [(100, 0, 0)]))))
+  by_clearance = Comparison(:clearance, paths[0], paths[1])
+  expect Comparison(:factor(0), paths[0], paths[1], by_clearance).reused == :nothing
 }

@@ -25,9 +25,9 @@ pub fn Floor.new(proposal: Conversion, neighbor: Conversion, earlier: Floor? = n
       and neighbor.survey.continues(source.neighbor.value) {
     proof conversion.upper_capsules_are_kept(source.proposal.value, proposal.survey.value)
     proof conversion.upper_capsules_are_kept(source.neighbor.value, neighbor.survey.value)
-    search.floor_below(ours.value, theirs.value, source.capsule_counts, source.least)
+    search.floor_below(:clearance, ours.value, theirs.value, source.capsule_counts, source.least)
   } else {
-    search.section_floor(ours.value, theirs.value)
+    search.section_floor(:clearance, ours.value, theirs.value)
   }
 
   capsule_counts = Settled { ours: ours.capsules.size, theirs: theirs.capsules.size }

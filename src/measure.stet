@@ -1,28 +1,57 @@
-// How the space between two capsules is scored.
+// The ways to score the space between two capsules. A lower score is worse.
 import ./geometry
+import ./units { Depth }
 import ./well_path { Capsule, Envelope, chord_error }
 
-// The room between two capsules. It's negative if they overlap.
-pub fn between(a: Capsule, b: Capsule) -> Int {
-  // Both uncertainties, both curves and the clearance all fit between the chords.
-  claim a.radius + chord_error + result + chord_error + b.radius
-    <= geometry.distance(a.chord.segment, b.chord.segment)
+// A clearance is in millimeters, and is negative if the capsules overlap. A separation factor is in
+// thousandths, and is only taken of the proposal's chords that end below `from`.
+pub type Measure = clearance | factor(from: Depth)
 
-  claim result >= envelope_floor(a.envelope(), b.envelope())
+pub const whole_factor = 1000
+
+pub fn Measure.between(self, a: Capsule, b: Capsule) -> Int {
+  spec distance = geometry.distance(a.chord.segment, b.chord.segment)
+
+  // Both uncertainties, both curves and the clearance all fit between the chords.
+  claim if self is :clearance {
+    a.radius + chord_error + result + chord_error + b.radius <= distance
+  }
+
+  // A factor is the distance less 2 cm, over the sum of the uncertainties, rounded down.
+  claim if self is :factor(_) {
+    spec (room, doubt) = (max(distance - 20, 0), max(a.radius + b.radius, 1))
+    result * doubt <= room * 1000 < (result + 1) * doubt
+  }
+
+  claim result >= @envelope_floor(a.envelope(), b.envelope())
   claim never panics
 
-  geometry.distance(a.chord.segment, b.chord.segment) - a.radius - b.radius - 2 * chord_error
+  @score(geometry.distance(a.chord.segment, b.chord.segment), a.radius + b.radius)
 }
 
-// A floor is a quick lower bound on a clearance.
-pub fn envelope_floor(a: Envelope, b: Envelope) -> Int {
-  geometry.gap_between(a.bounds, b.bounds) - a.radius - b.radius - 2 * chord_error
+// A floor is a quick lower bound on a score.
+pub fn Measure.envelope_floor(self, a: Envelope, b: Envelope) -> Int {
+  @score(geometry.gap_between(a.bounds, b.bounds), a.radius + b.radius)
 }
 
-pub proof fn floor_holds(around_a: Envelope, around_b: Envelope, a: Capsule, b: Capsule) {
+fn Measure.score(self, distance: Int, radii: Int) -> Int {
+  room = distance - 2 * chord_error
+  match self {
+    :clearance => room - radii
+    :factor(_) => max(room, 0) * whole_factor / max(radii, 1)
+  }
+}
+
+pub proof fn Measure.floor_holds(
+  self,
+  around_a: Envelope,
+  around_b: Envelope,
+  a: Capsule,
+  b: Capsule,
+) {
   require around_a.encloses(a), around_b.encloses(b)
 
-  claim envelope_floor(around_a, around_b) <= between(a, b)
+  claim @envelope_floor(around_a, around_b) <= @between(a, b)
 
   geometry.larger_boxes_are_no_further_apart(
     around_a.bounds,

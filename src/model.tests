@@ -1,6 +1,6 @@
 // Runs generated requests on the real server and on a plain list of wells, and compares the two.
 import server/scenarios { kill, power_loss, start, write_bytes }
-import ./measure
+import ./measure { Measure }
 import ./main
 import ./samples { Leg, Revision, Sketch, convert }
 import ./state { Kind }
@@ -32,7 +32,7 @@ fn plain_clearance(proposal: ModelWell, neighbor: ModelWell) -> Int {
   theirs = convert(neighbor.sketch.survey()).capsules
   var least = Int.max_value()
   for a in convert(proposal.sketch.survey()).capsules {
-    for b in theirs { least = min(least, measure.between(a, b)) }
+    for b in theirs { least = min(least, Measure.clearance.between(a, b)) }
   }
 
   least

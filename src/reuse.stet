@@ -109,10 +109,12 @@ pub fn floor_between(pair: Pair, proposal: Frozen<Conversion>, neighbor: Frozen<
 }
 
 pub fn compare(pair: Pair, proposal: Frozen<WellPath>, neighbor: Frozen<WellPath>) -> Comparison? {
-  claim if result is some(found) { is_closest(found.closest, proposal.value, neighbor.value) }
+  claim if result is some(found) {
+    is_closest(found.closest, :clearance, proposal.value, neighbor.value)
+  }
 
   earlier = Recent.comparison(pair)
-  current = try cores.compute(() => Comparison(proposal, neighbor, earlier))
+  current = try cores.compute(() => Comparison(:clearance, proposal, neighbor, earlier))
   Recent.keep_comparison(pair, current, config.has_memory_for_growth())
   current
 }

@@ -1,6 +1,6 @@
 // The room between two surveys, as claims speak of it. Nothing here runs, so it has no shortcuts:
 // it takes every pair of capsules, with no envelopes and no cache.
-import ./measure { between }
+import ./measure { Measure }
 import ./conversion { capsules_of }
 import ./geometry
 import ./survey { Survey }
@@ -11,7 +11,7 @@ pub spec fn has_room(proposal: Survey, neighbor: Survey, least: Int) -> Bool {
   opaque
 
   every ours in capsules_of(proposal) {
-    every theirs in capsules_of(neighbor) { between(ours, theirs) >= least }
+    every theirs in capsules_of(neighbor) { Measure.clearance.between(ours, theirs) >= least }
   }
 }
 
@@ -19,7 +19,7 @@ pub spec fn is_clearance(proposal: Survey, neighbor: Survey, room: Int) -> Bool 
   opaque
 
   has_room(proposal, neighbor, room) and any ours in capsules_of(proposal) {
-    any theirs in capsules_of(neighbor) { between(ours, theirs) == room }
+    any theirs in capsules_of(neighbor) { Measure.clearance.between(ours, theirs) == room }
   }
 }
 

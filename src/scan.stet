@@ -2,7 +2,7 @@
 part proofs/scan
 
 import tasks
-import ./measure
+import ./measure { Measure }
 import ./comparison { Comparison, Reused }
 import ./conversion { Conversion }
 import ./geometry
@@ -60,7 +60,9 @@ pub fn run<E>(
 
   deadline = Clock.monotonic() + time_limit
   var findings = neighbors.map(
-    neighbor => Finding.at_least(measure.envelope_floor(proposal.envelope, neighbor.envelope))
+    neighbor => Finding.at_least(
+      Measure.clearance.envelope_floor(proposal.envelope, neighbor.envelope)
+    )
   )
   proof envelopes_leave_room(proposal, neighbors)
 
@@ -224,7 +226,7 @@ fn examine(proposal: Well, ours: Frozen<Conversion>, neighbor: Well, is_tight: B
 
   theirs = try conversion_of(neighbor)
   compared = try reuse.compare(pair, ours.path, theirs.path)
-  prove is_clearance(ours.survey.value, theirs.survey.value, compared.closest.clearance)
+  prove is_clearance(ours.survey.value, theirs.survey.value, compared.closest.score)
   Progress.measured(describe(neighbor.name, compared, ours.path.value, theirs.path.value))
 }
 
@@ -235,7 +237,7 @@ fn describe(name: Str, compared: Comparison, proposal: WellPath, neighbor: WellP
   (along_ours, along_theirs) = geometry.closest_fractions(ours.segment, theirs.segment)
   Encounter {
     neighbor: name,
-    clearance: closest.clearance,
+    clearance: closest.score,
     distance: geometry.distance(ours.segment, theirs.segment),
     depth: depth_along(ours, along_ours),
     neighbor_depth: depth_along(theirs, along_theirs),

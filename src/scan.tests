@@ -31,7 +31,7 @@ fn clearance_by_every_pair(proposal: Well, neighbor: Well) -> Int {
   theirs = convert(neighbor.survey.value)
   var least = Int.max_value()
   for a in convert(proposal.survey.value).capsules {
-    for b in theirs.capsules { least = min(least, measure.between(a, b)) }
+    for b in theirs.capsules { least = min(least, Measure.clearance.between(a, b)) }
   }
 
   least
@@ -103,7 +103,7 @@ test "an approach waits for few neighbors that couldn't be worse" (
   for (room, converted) in reports {
     needless = neighbors.count(neighbor => {
       converted.has(neighbor.name)
-        and measure.envelope_floor(proposal.envelope, neighbor.envelope) > room
+        and Measure.clearance.envelope_floor(proposal.envelope, neighbor.envelope) > room
     })
 
     expect needless < 8

@@ -7,7 +7,7 @@ proof fn envelopes_leave_room(proposal: Well, neighbors: [Well]) {
       has_room(
         proposal.survey.value,
         neighbor.survey.value,
-        measure.envelope_floor(proposal.envelope, neighbor.envelope),
+        Measure.clearance.envelope_floor(proposal.envelope, neighbor.envelope),
       )
     }
   } by {
@@ -18,14 +18,16 @@ proof fn envelopes_leave_room(proposal: Well, neighbors: [Well]) {
 proof fn envelope_leaves_room(proposal: Well, neighbor: Well) {
   require proposal.is_enclosed(), neighbor.is_enclosed()
 
-  spec floor = measure.envelope_floor(proposal.envelope, neighbor.envelope)
+  spec floor = Measure.clearance.envelope_floor(proposal.envelope, neighbor.envelope)
 
   claim has_room(proposal.survey.value, neighbor.survey.value, floor)
 
   prove every a in conversion.capsules_of(proposal.survey.value) {
-    every b in conversion.capsules_of(neighbor.survey.value) { measure.between(a, b) >= floor }
+    every b in conversion.capsules_of(neighbor.survey.value) {
+      Measure.clearance.between(a, b) >= floor
+    }
   } by {
-    measure.floor_holds(proposal.envelope, neighbor.envelope, a, b)
+    Measure.clearance.floor_holds(proposal.envelope, neighbor.envelope, a, b)
   }
 }
 

@@ -1,7 +1,8 @@
 part of search
 
-// Greater uncertainty, in either well or both, never improves their clearance.
+// Greater uncertainty, in either well or both, never improves their score.
 pub proof fn uncertainty_never_helps(
+  measure: Measure,
   ours: [Chord],
   theirs: [Chord],
   our_less: Uncertainty,
@@ -12,24 +13,26 @@ pub proof fn uncertainty_never_helps(
   require ours.size > 0, theirs.size > 0
   require our_less.is_within(our_more), their_less.is_within(their_more)
 
-  claim find_closest(WellPath(ours, our_more), WellPath(theirs, their_more)).clearance
-    <= find_closest(WellPath(ours, our_less), WellPath(theirs, their_less)).clearance
+  claim find_closest(measure, WellPath(ours, our_more), WellPath(theirs, their_more)).score
+    <= find_closest(measure, WellPath(ours, our_less), WellPath(theirs, their_less)).score
 
-  closest = find_closest(WellPath(ours, our_less), WellPath(theirs, their_less))
+  closest = find_closest(measure, WellPath(ours, our_less), WellPath(theirs, their_less))
   (our_depth, their_depth) = (ours[closest.ours].bottom, theirs[closest.theirs].bottom)
   uncertainty.radius_never_shrinks(our_less, our_more, our_depth, our_depth)
   uncertainty.radius_never_shrinks(their_less, their_more, their_depth, their_depth)
-  prove between(
+  prove measure.between(
     WellPath(ours, our_more).capsules[closest.ours],
     WellPath(theirs, their_more).capsules[closest.theirs],
-  ) <= closest.clearance
+  ) <= closest.score
 }
 
-proof fn floor_holds_in_sections(proposal: WellPath, neighbor: WellPath) {
+proof fn floor_holds_in_sections(measure: Measure, proposal: WellPath, neighbor: WellPath) {
   claim every i, a in proposal.capsules {
     every j, b in neighbor.capsules {
-      between(a, b)
-        >= envelope_floor(proposal.sections[i / section_size], neighbor.sections[j / section_size])
+      measure.between(a, b) >= measure.envelope_floor(
+        proposal.sections[i / section_size],
+        neighbor.sections[j / section_size],
+      )
     }
   } by {
     measure.floor_holds(
