@@ -1,13 +1,21 @@
 // The ways to score the space between two capsules. A lower score is worse.
 import ./geometry
 import ./units { Depth }
-import ./well_path { Capsule, Envelope, chord_error }
+import ./well_path { Capsule, Chord, Envelope, chord_error }
 
 // A clearance is in millimeters, and is negative if the capsules overlap. A separation factor is in
 // thousandths, and is only taken of the proposal's chords that end below `from`.
 pub type Measure = clearance | factor(from: Depth)
 
 pub const whole_factor = 1000
+
+// Whether this chord of a proposal is scored. A neighbor's always are.
+pub fn Measure.counts(self, chord: Chord) -> Bool {
+  match self {
+    :clearance => true
+    :factor(from) => chord.bottom > from
+  }
+}
 
 pub fn Measure.between(self, a: Capsule, b: Capsule) -> Int {
   spec distance = geometry.distance(a.chord.segment, b.chord.segment)

@@ -32,8 +32,8 @@ pub fn approach(encounter: Encounter, criteria: Criteria) -> Text {
 
   words: List<Text> = [
     encounter.neighbor,
-    criteria.standing(:measured(encounter.clearance)).name,
-    "clearance={units.format(encounter.clearance)}",
+    criteria.standing(:measured(encounter.score)).name,
+    "clearance={units.format(encounter.score)}",
     "distance={units.format(encounter.distance)}",
     "depth={units.format(encounter.depth)}",
     "neighbor_depth={units.format(encounter.neighbor_depth)}",

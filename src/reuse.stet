@@ -9,7 +9,9 @@ import server/config
 import ./search { is_closest }
 import ./comparison { Comparison }
 import ./conversion { Conversion }
+import ./counted { Counted }
 import ./floor { Floor }
+import ./measure { Measure }
 import ./room { has_room }
 import ./survey { Survey }
 import ./well_path { WellPath }
@@ -33,8 +35,8 @@ pub shared port Recent = Cache {
   keep_comparison,
 }
 
-// The names of a proposal and a neighbor.
-pub type Pair = (Text, Text)
+// The names of a proposal and a neighbor, and what's measured between them.
+pub data Pair { proposal: Text, neighbor: Text, measure: Measure }
 
 pub type Cache {
   conversions: Lru<Text, Frozen<Conversion>>,
@@ -96,25 +98,27 @@ pub fn convert(name: Str, survey: Frozen<Survey>) -> Frozen<Conversion>? {
 }
 
 // The neighbor is only converted if one of the two has changed.
-pub fn floor_between(pair: Pair, proposal: Frozen<Conversion>, neighbor: Frozen<Survey>) -> Int? {
-  claim if result is some(least) { has_room(proposal.survey.value, neighbor.value, least) }
+pub fn floor_between(pair: Pair, proposal: Counted, neighbor: Frozen<Survey>) -> Int? {
+  claim if result is some(least) {
+    has_room(proposal.measure, proposal.survey.value, neighbor.value, least)
+  }
 
   earlier = Recent.floor(pair)
-  if earlier is some(entry) and entry.is_about(proposal.survey, neighbor) { return entry.least }
+  if earlier is some(entry) and entry.is_about(proposal, neighbor) { return entry.least }
 
-  converted = try convert(pair.1, neighbor)
-  current = try cores.compute(() => Floor(proposal.value, converted.value, earlier))
+  converted = try convert(pair.neighbor, neighbor)
+  current = try cores.compute(() => Floor(proposal, converted.value, earlier))
   Recent.keep_floor(pair, current, config.has_memory_for_growth())
   current.least
 }
 
 pub fn compare(pair: Pair, proposal: Frozen<WellPath>, neighbor: Frozen<WellPath>) -> Comparison? {
   claim if result is some(found) {
-    is_closest(found.closest, :clearance, proposal.value, neighbor.value)
+    is_closest(found.closest, pair.measure, proposal.value, neighbor.value)
   }
 
   earlier = Recent.comparison(pair)
-  current = try cores.compute(() => Comparison(:clearance, proposal, neighbor, earlier))
+  current = try cores.compute(() => Comparison(pair.measure, proposal, neighbor, earlier))
   Recent.keep_comparison(pair, current, config.has_memory_for_growth())
   current
 }

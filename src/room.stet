@@ -1,25 +1,32 @@
 // The room between two surveys, as claims speak of it. Nothing here runs, so it has no shortcuts:
-// it takes every pair of capsules, with no envelopes and no cache.
+// it takes every pair of counted capsules, with no envelopes and no cache.
 import ./measure { Measure }
 import ./conversion { capsules_of }
+import ./counted { counted_capsules }
 import ./geometry
 import ./survey { Survey }
 import ./uncertainty
+import ./units { Depth }
 import ./well_path { Capsule, chord_error }
 
-pub spec fn has_room(proposal: Survey, neighbor: Survey, least: Int) -> Bool {
+pub spec fn has_room(measure: Measure, proposal: Survey, neighbor: Survey, least: Int) -> Bool {
   opaque
 
-  every ours in capsules_of(proposal) {
-    every theirs in capsules_of(neighbor) { Measure.clearance.between(ours, theirs) >= least }
+  every ours in counted_capsules(measure, proposal) {
+    every theirs in capsules_of(neighbor) { measure.between(ours, theirs) >= least }
   }
 }
 
-pub spec fn is_clearance(proposal: Survey, neighbor: Survey, room: Int) -> Bool {
+pub spec fn is_least_score(
+  measure: Measure,
+  proposal: Survey,
+  neighbor: Survey,
+  score: Int,
+) -> Bool {
   opaque
 
-  has_room(proposal, neighbor, room) and any ours in capsules_of(proposal) {
-    any theirs in capsules_of(neighbor) { Measure.clearance.between(ours, theirs) == room }
+  has_room(measure, proposal, neighbor, score) and any ours in counted_capsules(measure, proposal) {
+    any theirs in capsules_of(neighbor) { measure.between(ours, theirs) == score }
   }
 }
 
@@ -35,7 +42,7 @@ pub proof fn room_is_real(
   on_theirs: Int,
   steps: Int,
 ) {
-  require has_room(proposal, neighbor, least)
+  require has_room(:clearance, proposal, neighbor, least)
   require capsules_of(proposal).has(ours), capsules_of(neighbor).has(theirs)
   require 0 <= on_ours <= steps, 0 <= on_theirs <= steps
 
@@ -51,34 +58,64 @@ pub proof fn room_is_real(
   geometry.any_smaller_gap_is_real(a, b, on_ours, on_theirs, steps, gap)
 }
 
+// A factor is never more than the true one. Any point of one well's counted chords is far enough
+// from any point of the other's to fit in both curves, and that many times both uncertainties.
+pub proof fn factor_is_real(
+  from: Depth,
+  proposal: Survey,
+  neighbor: Survey,
+  factor: Int,
+  ours: Capsule,
+  theirs: Capsule,
+  on_ours: Int,
+  on_theirs: Int,
+  steps: Int,
+) {
+  require has_room(:factor(from), proposal, neighbor, factor), factor > 0
+  require capsules_of(proposal).has(ours), ours.chord.bottom > from
+  require capsules_of(neighbor).has(theirs)
+  require 0 <= on_ours <= steps, 0 <= on_theirs <= steps
+
+  spec (a, b) = (ours.chord.segment, theirs.chord.segment)
+  spec doubt = proposal.uncertainty.radius_at(ours.chord.bottom)
+    + neighbor.uncertainty.radius_at(theirs.chord.bottom)
+  spec gap = chord_error + (factor * doubt).ceil_div(1000) + chord_error
+
+  claim geometry.are_apart(a, b, on_ours, on_theirs, steps, gap)
+
+  geometry.any_smaller_gap_is_real(a, b, on_ours, on_theirs, steps, gap)
+}
+
 spec fn is_no_surer(more: Survey, less: Survey) -> Bool {
   more.wellhead == less.wellhead
     and more.rows == less.rows
     and less.uncertainty.is_within(more.uncertainty)
 }
 
-// Greater uncertainty, in either survey or both, never improves their clearance.
+// Greater uncertainty, in either survey or both, never improves their clearance or factor.
 pub proof fn less_sure_surveys_have_no_more_room(
+  measure: Measure,
   sure: (Survey, Survey),
   unsure: (Survey, Survey),
   sure_room: Int,
   unsure_room: Int,
 ) {
   require is_no_surer(unsure.0, sure.0), is_no_surer(unsure.1, sure.1)
-  require is_clearance(sure.0, sure.1, sure_room), is_clearance(unsure.0, unsure.1, unsure_room)
+  require is_least_score(measure, sure.0, sure.1, sure_room),
+    is_least_score(measure, unsure.0, unsure.1, unsure_room)
 
   claim unsure_room <= sure_room
 
-  capsules_only_widen(sure.0, unsure.0)
-  capsules_only_widen(sure.1, unsure.1)
+  capsules_only_widen(measure, sure.0, unsure.0)
+  capsules_only_widen(:clearance, sure.1, unsure.1)
 }
 
-proof fn capsules_only_widen(sure: Survey, unsure: Survey) {
+proof fn capsules_only_widen(measure: Measure, sure: Survey, unsure: Survey) {
   require is_no_surer(unsure, sure)
 
-  claim capsules_of(unsure).size == capsules_of(sure).size
-  claim every i, capsule in capsules_of(sure) {
-    capsules_of(unsure)[i].chord == capsule.chord
-      and capsules_of(unsure)[i].radius >= capsule.radius
+  claim counted_capsules(measure, unsure).size == counted_capsules(measure, sure).size
+  claim every i, capsule in counted_capsules(measure, sure) {
+    counted_capsules(measure, unsure)[i].chord == capsule.chord
+      and counted_capsules(measure, unsure)[i].radius >= capsule.radius
   }
 }

@@ -4,13 +4,14 @@ part proofs/scan
 import tasks
 import ./measure { Measure }
 import ./comparison { Comparison, Reused }
-import ./conversion { Conversion }
+import ./counted { Counted }
+import ./conversion
 import ./geometry
-import ./reuse
-import ./room { has_room, is_clearance }
+import ./reuse { Pair }
+import ./room { has_room, is_least_score }
 import ./state { Well }
 import ./verdict { Criteria, Finding }
-import ./well_path { Chord, WellPath }
+import ./well_path { Chord, Envelope, WellPath }
 
 // The number of neighbors that one scan works on at once.
 const batch_size = 4
@@ -18,7 +19,7 @@ const batch_size = 4
 // Where the proposal comes closest to one neighbor. The distance is between their centerlines.
 pub data Encounter {
   neighbor: Text,
-  clearance: Int,
+  score: Int,
   distance: Int,
   depth: Int,
   neighbor_depth: Int,
@@ -37,12 +38,14 @@ pub fn run<E>(
   claim if succeeds { result.size == neighbors.size }
 
   // Each finding is true of its own neighbor, however little time there was.
-  claim if succeeds and are_enclosed(proposal, neighbors) { are_true(result, proposal, neighbors) }
+  claim if succeeds and are_enclosed(proposal, neighbors) {
+    are_true(result, criteria.measure, proposal, neighbors)
+  }
 
-  // No part of a clear proposal comes within the margin of any part of any neighbor.
+  // No counted part of a clear proposal comes within the margin of any part of any neighbor.
   claim if succeeds and are_enclosed(proposal, neighbors) and criteria.verdict(result) is :clear {
     every neighbor in neighbors {
-      has_room(proposal.survey.value, neighbor.survey.value, criteria.margin)
+      has_room(criteria.measure, proposal.survey.value, neighbor.survey.value, criteria.margin)
     }
   }
 
@@ -51,48 +54,65 @@ pub fn run<E>(
     if are_enclosed(proposal, neighbors) { follows_those_announced(next) }
   }
 
-  // Each one has its neighbor's own clearance, and none that was found in range is left out.
+  // Each one has its neighbor's own score, and none that was found in range is left out.
   claim before announce(next, _) {
-    any neighbor in neighbors { next.is_with(proposal, neighbor) }
+    any neighbor in neighbors { next.is_with(proposal, neighbor, criteria) }
   }
 
   claim if succeeds { are_reported(result, neighbors, criteria, []) }
 
   deadline = Clock.monotonic() + time_limit
-  var findings = neighbors.map(
-    neighbor => Finding.at_least(
-      Measure.clearance.envelope_floor(proposal.envelope, neighbor.envelope)
-    )
-  )
-  proof envelopes_leave_room(proposal, neighbors)
+  measure = criteria.measure
+  ours = before(deadline, () => {
+    Counted(measure, (try reuse.convert(proposal.name, proposal.survey)).value)
+  }) else return floors(measure, proposal, proposal.envelope, neighbors)
 
-  ours = before(deadline, () => conversion_of(proposal)) else return findings
-
+  var findings = floors(measure, proposal, ours.path.envelope, neighbors)
   measure_suspects(proposal, ours, neighbors, edit findings, criteria, deadline, report)
   findings
+}
+
+fn floors(
+  measure: Measure,
+  proposal: Well,
+  envelope: Envelope,
+  neighbors: [Well],
+) -> List<Finding> {
+  claim result.size == neighbors.size and are_floors(result)
+  claim if encloses_counted(envelope, measure, proposal) and are_enclosed(proposal, neighbors) {
+    are_true(result, measure, proposal, neighbors)
+  }
+
+  proof envelopes_leave_room(measure, proposal, envelope, neighbors)
+  neighbors.map(neighbor => Finding.at_least(measure.envelope_floor(envelope, neighbor.envelope)))
 }
 
 // Always works on the lowest floors, so that a far neighbor doesn't hold up a near one.
 fn measure_suspects<E>(
   proposal: Well,
-  ours: Frozen<Conversion>,
+  ours: Counted,
   neighbors: [Well],
   edit findings: List<Finding>,
   criteria: Criteria,
   deadline: MonotonicTime,
   report: fn(Encounter) fails E,
 ) fails E {
+  proved require ours.measure == criteria.measure
   proved require ours.survey.value == proposal.survey.value, findings.size == neighbors.size
 
   claim findings.size == neighbors.size
-  claim if are_true(old findings, proposal, neighbors) { are_true(findings, proposal, neighbors) }
-
-  claim before announce(next, _) {
-    if are_true(old findings, proposal, neighbors) { follows_those_announced(next) }
+  claim if are_true(old findings, criteria.measure, proposal, neighbors) {
+    are_true(findings, criteria.measure, proposal, neighbors)
   }
 
   claim before announce(next, _) {
-    any neighbor in neighbors { next.is_with(proposal, neighbor) }
+    if are_true(old findings, criteria.measure, proposal, neighbors) {
+      follows_those_announced(next)
+    }
+  }
+
+  claim before announce(next, _) {
+    any neighbor in neighbors { next.is_with(proposal, neighbor, criteria) }
   }
 
   claim if succeeds and are_floors(old findings) { are_reported(findings, neighbors, criteria, []) }
@@ -107,7 +127,7 @@ fn measure_suspects<E>(
     invariant not queue.is_empty() or unreported.is_empty()
 
     batch = next_batch(edit queue)
-    learned = examine_batch(proposal, ours, neighbors, batch, deadline)
+    learned = examine_batch(proposal, ours, neighbors, criteria, batch, deadline)
     for at, suspect in batch {
       invariant scan.has_reached(findings, unreported.items())
       invariant scan.is_queue(queue.items())
@@ -116,12 +136,15 @@ fn measure_suspects<E>(
       progress = learned[at] else continue
       finding: Finding = match progress {
         :tightened(floor) => :at_least(max(floor, suspect.floor))
-        :measured(encounter) => :measured(encounter.clearance)
+        :measured(encounter) => :measured(encounter.score)
       }
 
       prove if scan.is_sound() {
-        finding.is_true_of(proposal.survey.value, neighbors[suspect.index].survey.value)
-          and finding.floor() >= suspect.floor
+        finding.is_true_of(
+          criteria.measure,
+          proposal.survey.value,
+          neighbors[suspect.index].survey.value,
+        ) and finding.floor() >= suspect.floor
       }
 
       findings[suspect.index] = finding
@@ -134,7 +157,7 @@ fn measure_suspects<E>(
     }
 
     next_floor = queue.peek()?.floor else Int.max_value()
-    while unreported.peek() is some(worst) and worst.clearance < next_floor {
+    while unreported.peek() is some(worst) and worst.score < next_floor {
       invariant scan.has_reached(findings, unreported.items())
       invariant scan.may_go_on_to(queue.items())
 
@@ -146,28 +169,31 @@ fn measure_suspects<E>(
 
 fn examine_batch(
   proposal: Well,
-  ours: Frozen<Conversion>,
+  ours: Counted,
   neighbors: [Well],
+  criteria: Criteria,
   batch: [Suspect],
   deadline: MonotonicTime,
 ) -> List<Progress?> {
-  proved require ours.survey.value == proposal.survey.value
+  proved require ours.survey.value == proposal.survey.value, ours.measure == criteria.measure
   proved require every suspect in batch { suspect.index < neighbors.size }
 
   claim result.size == batch.size
   claim every at, suspect in batch {
-    if result[at] is some(progress) { progress.is_true_of(proposal, neighbors[suspect.index]) }
+    if result[at] is some(progress) {
+      progress.is_true_of(proposal, neighbors[suspect.index], criteria)
+    }
   }
 
   tasks.map(batch, suspect => before(deadline, () => {
-    examine(proposal, ours, neighbors[suspect.index], suspect.is_tight)
+    examine(proposal, ours, neighbors[suspect.index], criteria, suspect.is_tight)
   }))
 }
 
 // Claims can name this function's calls, but not those of `report`.
 fn announce<E>(encounter: Encounter, report: fn(Encounter) fails E) fails E { report(encounter) }
 
-// A neighbor that hasn't been ruled out, and the least clearance that it could have. That comes
+// A neighbor that hasn't been ruled out, and the least score that it could have. That comes
 // from the whole envelopes at first, and is tight once it comes from their sections.
 data Suspect { index: Size, floor: Int, is_tight: Bool = false }
 
@@ -199,7 +225,7 @@ fn next_batch(edit queue: Heap<Suspect>) -> List<Suspect> {
 fn is_likelier(a: Suspect, b: Suspect) -> Bool { a.floor < b.floor }
 
 fn is_worse(a: Encounter, b: Encounter) -> Bool {
-  (a.clearance, a.neighbor[..]) < (b.clearance, b.neighbor[..])
+  (a.score, a.neighbor[..]) < (b.score, b.neighbor[..])
 }
 
 // The deadline covers the work alone, so that what was found in time can still be sent.
@@ -208,25 +234,29 @@ fn before<T>(deadline: MonotonicTime, work: fn() -> T?) -> T? {
   if time_left > 0s { tasks.limit_waits(time_left, work) } else { none }
 }
 
-fn conversion_of(well: Well) -> Frozen<Conversion>? { reuse.convert(well.name, well.survey) }
-
 type Progress = tightened(floor: Int) | measured(Encounter)
 
 // Sections rule out more neighbors than whole envelopes do, and rank the rest better. So a neighbor
 // is only measured once its floor is tight.
-fn examine(proposal: Well, ours: Frozen<Conversion>, neighbor: Well, is_tight: Bool) -> Progress? {
-  claim if ours.survey.value == proposal.survey.value and result is some(progress) {
-    progress.is_true_of(proposal, neighbor)
-  }
+fn examine(
+  proposal: Well,
+  ours: Counted,
+  neighbor: Well,
+  criteria: Criteria,
+  is_tight: Bool,
+) -> Progress? {
+  proved require ours.survey.value == proposal.survey.value, ours.measure == criteria.measure
 
-  pair = (proposal.name, neighbor.name)
+  claim if result is some(progress) { progress.is_true_of(proposal, neighbor, criteria) }
+
+  pair = Pair { proposal: proposal.name, neighbor: neighbor.name, measure: criteria.measure }
   if not is_tight {
     return Progress.tightened(try reuse.floor_between(pair, ours, neighbor.survey))
   }
 
-  theirs = try conversion_of(neighbor)
+  theirs = try reuse.convert(neighbor.name, neighbor.survey)
   compared = try reuse.compare(pair, ours.path, theirs.path)
-  prove is_clearance(ours.survey.value, theirs.survey.value, compared.closest.score)
+  prove is_least_score(ours.measure, ours.survey.value, theirs.survey.value, compared.closest.score)
   Progress.measured(describe(neighbor.name, compared, ours.path.value, theirs.path.value))
 }
 
@@ -237,7 +267,7 @@ fn describe(name: Str, compared: Comparison, proposal: WellPath, neighbor: WellP
   (along_ours, along_theirs) = geometry.closest_fractions(ours.segment, theirs.segment)
   Encounter {
     neighbor: name,
-    clearance: closest.score,
+    score: closest.score,
     distance: geometry.distance(ours.segment, theirs.segment),
     depth: depth_along(ours, along_ours),
     neighbor_depth: depth_along(theirs, along_theirs),
@@ -252,15 +282,16 @@ fn depth_along(chord: Chord, fraction: F64) -> Int {
 
 // ## What the claims mean
 
-spec fn Encounter.is_with(self, proposal: Well, neighbor: Well) -> Bool {
+spec fn Encounter.is_with(self, proposal: Well, neighbor: Well, criteria: Criteria) -> Bool {
   @neighbor == neighbor.name
-    and is_clearance(proposal.survey.value, neighbor.survey.value, @clearance)
+    and is_least_score(criteria.measure, proposal.survey.value, neighbor.survey.value, @score)
 }
 
-spec fn Progress.is_true_of(self, proposal: Well, neighbor: Well) -> Bool {
+spec fn Progress.is_true_of(self, proposal: Well, neighbor: Well, criteria: Criteria) -> Bool {
   match self {
-    :tightened(floor) => has_room(proposal.survey.value, neighbor.survey.value, floor)
-    :measured(encounter) => encounter.is_with(proposal, neighbor)
+    :tightened(floor) =>
+      has_room(criteria.measure, proposal.survey.value, neighbor.survey.value, floor)
+    :measured(encounter) => encounter.is_with(proposal, neighbor, criteria)
   }
 }
 
@@ -268,16 +299,16 @@ pub spec fn are_enclosed(proposal: Well, neighbors: [Well]) -> Bool {
   proposal.is_enclosed() and every neighbor in neighbors { neighbor.is_enclosed() }
 }
 
-spec fn are_true(findings: [Finding], proposal: Well, neighbors: [Well]) -> Bool {
+spec fn are_true(findings: [Finding], measure: Measure, proposal: Well, neighbors: [Well]) -> Bool {
   findings.size == neighbors.size and every i, neighbor in neighbors {
-    findings[i].is_true_of(proposal.survey.value, neighbor.survey.value)
+    findings[i].is_true_of(measure, proposal.survey.value, neighbor.survey.value)
   }
 }
 
 spec fn follows_those_announced(next: Encounter) -> Bool {
   every announce(earlier, _) returned _ {
-    earlier.clearance < next.clearance
-      or (earlier.clearance == next.clearance and earlier.neighbor <= next.neighbor)
+    earlier.score < next.score
+      or (earlier.score == next.score and earlier.neighbor <= next.neighbor)
   }
 }
 
@@ -290,13 +321,12 @@ spec fn are_reported(
 ) -> Bool {
   findings.size == neighbors.size and every i, finding in findings {
     if finding is :measured(room) and room < criteria.range {
-      was_announced(neighbors[i].name, room) or any next in waiting {
-        next.neighbor == neighbors[i].name and next.clearance == room
-      }
+      was_announced(neighbors[i].name, room)
+        or any next in waiting { next.neighbor == neighbors[i].name and next.score == room }
     }
   }
 }
 
 spec fn was_announced(name: Str, room: Int) -> Bool {
-  any announce(sent, _) returned _ { sent.neighbor == name and sent.clearance == room }
+  any announce(sent, _) returned _ { sent.neighbor == name and sent.score == room }
 }

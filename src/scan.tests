@@ -22,16 +22,17 @@ fn scan(
     neighbors,
     criteria,
     time_limit,
-    found => reported.push((found.clearance, found.neighbor)),
+    found => reported.push((found.score, found.neighbor)),
   )
   (reported, criteria.verdict(findings))
 }
 
-fn clearance_by_every_pair(proposal: Well, neighbor: Well) -> Int {
+fn least_by_every_pair(proposal: Well, neighbor: Well, measure: Measure = :clearance) -> Int {
   theirs = convert(neighbor.survey.value)
   var least = Int.max_value()
   for a in convert(proposal.survey.value).capsules {
-    for b in theirs.capsules { least = min(least, Measure.clearance.between(a, b)) }
+    if measure is :factor(from) and a.chord.bottom <= from { continue }
+    for b in theirs.capsules { least = min(least, measure.between(a, b)) }
   }
 
   least
@@ -44,11 +45,14 @@ test "a scan reports every neighbor in range, worst first" (
   field: Field,
   margin: u8,
   beyond: u16,
+  from: u16,
 ) {
+  measure = each(Measure.clearance, Measure.factor(from % 60_000))
   proposal = well("plan", plan.survey())
   neighbors = List.filled_by(field.size, i => well("w{i}", field[i].survey()))
-  criteria = Criteria { margin: Int(margin) * 20, range: Int(margin) * 20 + beyond }
-  expected = neighbors.map(neighbor => (clearance_by_every_pair(proposal, neighbor), neighbor.name))
+  criteria = Criteria { measure, margin: Int(margin) * 20, range: Int(margin) * 20 + beyond }
+  expected =
+    neighbors.map(neighbor => (least_by_every_pair(proposal, neighbor, measure), neighbor.name))
 
   (reported, verdict) = scan(proposal, neighbors, criteria)
   expect reported == expected.filter(each => each.0 < criteria.range).sorted()
@@ -70,7 +74,7 @@ test "the worst neighbor comes first even if many others looked likelier" {
 fn work_before_reports(proposal: Well, neighbors: [Well]) -> List<(Int, List<Text>)> {
   var reports = List<(Int, List<Text>)>()
   _ = run(proposal, neighbors, Criteria { margin: 0, range: 9000 * meter }, 30s, found => {
-    reports.push((found.clearance, Recent.keep_conversion.calls.map(call => "{call.args.name}")))
+    reports.push((found.score, Recent.keep_conversion.calls.map(call => "{call.args.name}")))
   })
 
   reports
@@ -81,6 +85,13 @@ test "a collision is reported before the far end of the range is worked on" {
   (room, converted) = work_before_reports(well("plan", survey_at(0, 0, [(10, 0, 0)])), neighbors)[0]
   expect room < 0 and converted.has("w0")
   expect not converted.has("w49")
+}
+
+test "wells that are only near the uncounted part aren't worked on" {
+  neighbors = List.filled_by(9, i => well("w{i}", survey_at(i, 0, [(100, 0, 0)])))
+  criteria = Criteria { measure: :factor(500 * meter), margin: 1500, range: 5000 }
+  expect scan(well("plan", survey_at(0, 0, [(1000, 0, 0)])), neighbors, criteria) == ([], :clear)
+  expect Recent.keep_conversion.calls.size == 1
 }
 
 // Slanting wells, so that many have boxes that are much closer than their paths.
@@ -98,7 +109,7 @@ test "an approach waits for few neighbors that couldn't be worse" (
   neighbors = List.filled_by(field.size, i => well("w{i}", field[i].survey()))
   reports = work_before_reports(proposal, neighbors)
   expect reports.map(report => report.0)
-    == neighbors.map(neighbor => clearance_by_every_pair(proposal, neighbor)).sorted()
+    == neighbors.map(neighbor => least_by_every_pair(proposal, neighbor)).sorted()
 
   for (room, converted) in reports {
     needless = neighbors.count(neighbor => {
@@ -121,7 +132,7 @@ fn expect_worst_first(slots: [(Step, Step)]) {
   neighbors = List.filled_by(slots.size, i => well("w{99 - i}", survey_at(slots[i].0, slots[i].1, [
     (10, 0, 0),
   ])))
-  expected = neighbors.map(neighbor => (clearance_by_every_pair(proposal, neighbor), neighbor.name))
+  expected = neighbors.map(neighbor => (least_by_every_pair(proposal, neighbor), neighbor.name))
   (reported, _) = scan(proposal, neighbors, Criteria { margin: 0, range: 9 * meter })
   expect reported == expected.sorted()
 }

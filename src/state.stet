@@ -2,6 +2,7 @@
 import server/saved_state
 import server/store
 import ./conversion { capsules_of, is_path_of }
+import ./measure { Measure }
 import ./refusal { Refusal }
 import ./room { has_room }
 import ./survey { Survey }
@@ -93,11 +94,12 @@ pub fn State.neighbors_of(self, handle: Str) -> List<Well> {
   })
 }
 
-// Whether no part of this well comes within the margin of any part of any other that's drilled.
-pub spec fn State.is_safe_to_drill(self, handle: Str, margin: Int) -> Bool {
+// Whether no counted part of this well comes within the margin of any part of any other that's
+// drilled.
+pub spec fn State.is_safe_to_drill(self, handle: Str, measure: Measure, margin: Int) -> Bool {
   @wells.row(handle) is some(proposal) and every other: Text {
     if @wells.row(other) is some(well) and other != handle and well.kind is :drilled {
-      has_room(proposal.survey.value, well.survey.value, margin)
+      has_room(measure, proposal.survey.value, well.survey.value, margin)
     }
   }
 }

@@ -90,7 +90,9 @@ fn send_check(edit connection: Connection, handle: Str, criteria: Criteria) {
   claim before Connection.send(_, line) {
     if replies.says_clear(line) {
       any saved_state.Database<State>.state(_) returned state {
-        if state.is_valid() { state.is_safe_to_drill(handle, criteria.margin) }
+        if state.is_valid() {
+          state.is_safe_to_drill(handle, criteria.measure, criteria.margin)
+        }
       }
     }
   }

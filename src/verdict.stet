@@ -1,14 +1,17 @@
 // Decides whether a proposal is clear, from what a check has learned about each neighbor.
-import ./room { has_room, is_clearance }
+import ./measure { Measure }
+import ./room { has_room, is_least_score }
 import ./survey { Survey }
 import ./units { kilometer }
 
 pub type Spacing = Int where 0 <= it <= 100 * kilometer
 
-// A clearance below the margin is a conflict, and one below the range is reported.
-pub data Criteria { margin: Spacing, range: Spacing } where margin <= range
+// A score below the margin is a conflict, and one below the range is reported. For a factor, those
+// are its limit and its watch.
+pub data Criteria { measure: Measure = :clearance, margin: Spacing, range: Spacing }
+  where margin <= range
 
-// What's known about a neighbor's clearance.
+// What's known about a neighbor's score.
 pub type Finding = at_least(Int) | measured(Int)
 
 pub type Standing = conflict | near | distant | unchecked
@@ -48,10 +51,10 @@ pub fn Finding.floor(self) -> Int {
   }
 }
 
-pub spec fn Finding.is_true_of(self, proposal: Survey, neighbor: Survey) -> Bool {
+pub spec fn Finding.is_true_of(self, measure: Measure, proposal: Survey, neighbor: Survey) -> Bool {
   match self {
-    :at_least(floor) => has_room(proposal, neighbor, floor)
-    :measured(room) => is_clearance(proposal, neighbor, room)
+    :at_least(floor) => has_room(measure, proposal, neighbor, floor)
+    :measured(room) => is_least_score(measure, proposal, neighbor, room)
   }
 }
 

@@ -1,33 +1,48 @@
 part of scan
 
 // It's safe to rule a neighbor out by its envelope alone.
-proof fn envelopes_leave_room(proposal: Well, neighbors: [Well]) {
+proof fn envelopes_leave_room(
+  measure: Measure,
+  proposal: Well,
+  envelope: Envelope,
+  neighbors: [Well],
+) {
   claim every neighbor in neighbors {
-    if proposal.is_enclosed() and neighbor.is_enclosed() {
+    if encloses_counted(envelope, measure, proposal) and neighbor.is_enclosed() {
       has_room(
+        measure,
         proposal.survey.value,
         neighbor.survey.value,
-        Measure.clearance.envelope_floor(proposal.envelope, neighbor.envelope),
+        measure.envelope_floor(envelope, neighbor.envelope),
       )
     }
   } by {
-    envelope_leaves_room(proposal, neighbor)
+    envelope_leaves_room(measure, proposal, envelope, neighbor)
   }
 }
 
-proof fn envelope_leaves_room(proposal: Well, neighbor: Well) {
-  require proposal.is_enclosed(), neighbor.is_enclosed()
+proof fn envelope_leaves_room(
+  measure: Measure,
+  proposal: Well,
+  envelope: Envelope,
+  neighbor: Well,
+) {
+  require encloses_counted(envelope, measure, proposal), neighbor.is_enclosed()
 
-  spec floor = Measure.clearance.envelope_floor(proposal.envelope, neighbor.envelope)
+  spec floor = measure.envelope_floor(envelope, neighbor.envelope)
 
-  claim has_room(proposal.survey.value, neighbor.survey.value, floor)
+  claim has_room(measure, proposal.survey.value, neighbor.survey.value, floor)
 
-  prove every a in conversion.capsules_of(proposal.survey.value) {
-    every b in conversion.capsules_of(neighbor.survey.value) {
-      Measure.clearance.between(a, b) >= floor
-    }
+  prove every a in counted.counted_capsules(measure, proposal.survey.value) {
+    every b in conversion.capsules_of(neighbor.survey.value) { measure.between(a, b) >= floor }
   } by {
-    Measure.clearance.floor_holds(proposal.envelope, neighbor.envelope, a, b)
+    measure.floor_holds(envelope, neighbor.envelope, a, b)
+  }
+}
+
+spec fn encloses_counted(envelope: Envelope, measure: Measure, proposal: Well) -> Bool {
+  every capsule in counted.counted_capsules(measure, proposal.survey.value) {
+    envelope.encloses(capsule)
   }
 }
 
@@ -43,19 +58,21 @@ spec data Scan {
   findings: List<Finding>,
 }
 
-spec fn Scan.is_sound(self) -> Bool { are_true(@findings, @proposal, @neighbors) }
+spec fn Scan.is_sound(self) -> Bool {
+  are_true(@findings, @criteria.measure, @proposal, @neighbors)
+}
 
 // What's true all through `measure_suspects`, of its findings and the approaches that are waiting.
 spec fn Scan.has_reached(self, findings: [Finding], waiting: [Encounter]) -> Bool {
   findings.size == @neighbors.size
     and is_heap(waiting, is_worse)
     and (every next in waiting {
-      next.clearance < @criteria.range
-        and any neighbor in @neighbors { next.is_with(@proposal, neighbor) }
+      next.score < @criteria.range
+        and any neighbor in @neighbors { next.is_with(@proposal, neighbor, @criteria) }
     })
     and (not are_floors(@findings) or are_reported(findings, @neighbors, @criteria, waiting))
     and (not @is_sound()
-      or (are_true(findings, @proposal, @neighbors)
+      or (are_true(findings, @criteria.measure, @proposal, @neighbors)
         and every next in waiting { follows_those_announced(next) }))
 }
 
@@ -64,7 +81,12 @@ spec fn Scan.is_queue(self, queue: [Suspect]) -> Bool {
   is_heap(queue, is_likelier) and every suspect in queue {
     suspect.index < @neighbors.size
       and if @is_sound() {
-        has_room(@proposal.survey.value, @neighbors[suspect.index].survey.value, suspect.floor)
+        has_room(
+          @criteria.measure,
+          @proposal.survey.value,
+          @neighbors[suspect.index].survey.value,
+          suspect.floor,
+        )
       }
   }
 }
@@ -73,7 +95,7 @@ spec fn Scan.is_queue(self, queue: [Suspect]) -> Bool {
 spec fn Scan.may_go_on_to(self, queue: [Suspect]) -> Bool {
   if @is_sound() {
     every suspect in queue {
-      every announce(earlier, _) returned _ { earlier.clearance < suspect.floor }
+      every announce(earlier, _) returned _ { earlier.score < suspect.floor }
     }
   }
 }
