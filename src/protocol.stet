@@ -1,4 +1,5 @@
 // Parses requests. Every number's range is checked here.
+import ./measure { whole_factor }
 import ./refusal { Refusal }
 import ./state { Kind }
 import ./survey { Row, Survey, Wellhead }
@@ -8,6 +9,8 @@ import ./verdict { Criteria, Spacing }
 
 const max_name_size = 64
 const upload_form = "name drilled|planned north east down radius growth"
+
+type Factor = Int where whole_factor <= it <= 20 * whole_factor
 
 pub data Upload { name: Text, kind: Kind, survey: Frozen<Survey> }
 
@@ -40,6 +43,10 @@ pub fn parse(line: Str, rows: [Text]) -> Request fails Refusal {
     ["PATH", ..] => fail Refusal.usage("PATH handle")
     ["CHECK", handle, margin, range] => :check(handle, parse_criteria(margin, range))
     ["CHECK", ..] => fail Refusal.usage("CHECK handle margin range")
+    ["SEPARATION", handle, limit, watch] => :check(handle, parse_separation(limit, watch, "0"))
+    ["SEPARATION", handle, limit, watch, from] =>
+      :check(handle, parse_separation(limit, watch, from))
+    ["SEPARATION", ..] => fail Refusal.usage("SEPARATION handle limit watch [from]")
     else => fail Refusal.unknown_command
   }
 }
@@ -49,6 +56,14 @@ fn parse_criteria(margin_word: Str, range_word: Str) -> Criteria {
   range = parse_spacing(range_word) else fail Refusal.bad_value("range")
   if range < margin { fail Refusal.bad_value("range") }
   Criteria { margin, range }
+}
+
+fn parse_separation(limit_word: Str, watch_word: Str, from_word: Str) -> Criteria {
+  limit = parse_factor(limit_word) else fail Refusal.bad_value("limit")
+  watch = parse_factor(watch_word) else fail Refusal.bad_value("watch")
+  if watch < limit { fail Refusal.bad_value("watch") }
+  from = parse_depth(from_word) else fail Refusal.bad_value("from")
+  Criteria { measure: :factor(from), margin: limit, range: watch }
 }
 
 fn parse_upload(words: [Str], rows: [Text]) -> Upload {
@@ -78,6 +93,7 @@ fn is_name(word: Str) -> Bool {
 fn parse_coordinate(word: Str) -> GridCoordinate? { GridCoordinate.of(try units.parse(word)) }
 fn parse_amount(word: Str) -> Amount? { Amount.of(try units.parse(word)) }
 fn parse_spacing(word: Str) -> Spacing? { Spacing.of(try units.parse(word)) }
+fn parse_factor(word: Str) -> Factor? { Factor.of(try units.parse(word)) }
 fn parse_depth(word: Str) -> Depth? { Depth.of(try units.parse(word)) }
 fn parse_inclination(word: Str) -> Inclination? { Inclination.of(try units.parse(word)) }
 fn parse_azimuth(word: Str) -> Azimuth? { Azimuth.of(try units.parse(word)) }

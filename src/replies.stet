@@ -1,5 +1,6 @@
 // Writes the replies that have several lines or numbers.
 import ./geometry { Point }
+import ./measure { Measure }
 import ./scan { Encounter }
 import ./state { Well }
 import ./uncertainty { Radius }
@@ -20,27 +21,32 @@ pub fn path_point(depth: Depth, point: Point, radius: Radius) -> Text {
   "{numbers.map(units.format).join(" ")}\n"
 }
 
-pub fn check_heading(proposal: Well, neighbor_count: Int) -> Text {
+pub fn check_heading(proposal: Well, neighbor_count: Int, measure: Measure) -> Text {
   claim not says_clear(result)
 
   depth = units.format(proposal.survey.total_depth())
-  "CHECKING {proposal.name} depth={depth} neighbors={neighbor_count}\n"
+  "CHECKING {proposal.name} depth={depth} neighbors={neighbor_count}{from_field(measure)}\n"
 }
 
 pub fn approach(encounter: Encounter, criteria: Criteria) -> Text {
   claim not says_clear(result)
 
+  (keyword, field) = match criteria.measure {
+    :clearance => ("APPROACH", "clearance")
+    :factor(_) => ("FACTOR", "factor")
+  }
+
   words: List<Text> = [
     encounter.neighbor,
     criteria.standing(:measured(encounter.score)).name,
-    "clearance={units.format(encounter.score)}",
+    "{field}={units.format(encounter.score)}",
     "distance={units.format(encounter.distance)}",
     "depth={units.format(encounter.depth)}",
     "neighbor_depth={units.format(encounter.neighbor_depth)}",
     "reused={encounter.reused.name}",
   ]
 
-  "APPROACH {words.join(" ")}\n"
+  "{keyword} {words.join(" ")}\n"
 }
 
 pub fn summary(findings: [Finding], criteria: Criteria) -> Text {
@@ -50,7 +56,11 @@ pub fn summary(findings: [Finding], criteria: Criteria) -> Text {
     "{standing.name}={findings.count(finding => criteria.standing(finding) == standing)}"
   })
 
-  "VERDICT {criteria.verdict(findings).name} {counts.join(" ")}\n"
+  "VERDICT {criteria.verdict(findings).name} {counts.join(" ")}{from_field(criteria.measure)}\n"
+}
+
+fn from_field(measure: Measure) -> Text {
+  if measure is :factor(from) { " from={units.format(from)}" } else { "" }
 }
 
 pub spec fn says_clear(line: [u8]) -> Bool { line.starts_with("VERDICT clear ") }

@@ -98,7 +98,11 @@ fn send_check(edit connection: Connection, handle: Str, criteria: Criteria) {
   }
 
   (proposal, neighbors) = proposal_and_neighbors(handle)
-  send_now(edit connection, replies.check_heading(proposal, neighbors.size))
+  if criteria.measure is :factor(from) and from >= proposal.survey.total_depth() {
+    fail Refusal.bad_value("from")
+  }
+
+  send_now(edit connection, replies.check_heading(proposal, neighbors.size, criteria.measure))
   findings = scan.run(
     proposal,
     neighbors,
