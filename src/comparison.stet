@@ -7,9 +7,9 @@ import ./well_path { WellPath }
 pub type Reused = nothing | upper | all
 
 pub type Comparison {
-  measure: Measure,
-  proposal: Frozen<WellPath>,
-  neighbor: Frozen<WellPath>,
+  pub readonly measure: Measure,
+  pub readonly proposal: Frozen<WellPath>,
+  pub readonly neighbor: Frozen<WellPath>,
   pub readonly closest: Approach,
   pub readonly reused: Reused,
 }

@@ -1,0 +1,175 @@
+// A proposal's profile has the least score of each of its capsules with one neighbor. Only scores
+// below a limit are worked out, and the limit stands in for the rest.
+import ./comparison { Comparison }
+import ./measure { Measure }
+import ./search
+import ./well_path { Capsule, Envelope, WellPath, section_size }
+
+pub type Profile {
+  pub readonly comparison: Comparison,
+  pub readonly limit: Int,
+  pub readonly scores: List<Int>,
+}
+  claim is_profile(
+    @scores, @comparison.measure, @comparison.proposal.capsules, @comparison.neighbor.capsules,
+    @limit,
+  )
+
+// Looks only at what `earlier` didn't, if that has the same numbers and the neighbor has only
+// grown.
+pub fn Profile.new(
+  measure: Measure,
+  proposal: Frozen<WellPath>,
+  neighbor: Frozen<WellPath>,
+  limit: Int,
+  earlier: Frozen<Profile>? = none,
+) -> Profile {
+  claim result.is_about(measure, proposal.value, neighbor.value, limit)
+
+  if earlier is some(source) and source.limit == limit and source.comparison.measure == measure {
+    (ours, theirs) = (source.comparison.proposal.capsules, source.comparison.neighbor.capsules)
+    if neighbor.capsules.first_items(theirs.size) == theirs {
+      settled = source.scores[..ours.common_prefix(proposal.capsules).size]
+      return complete(
+        Comparison(measure, proposal, neighbor, source.comparison),
+        limit,
+        settled,
+        theirs.size,
+      )
+    }
+  }
+
+  complete(Comparison(measure, proposal, neighbor), limit, [], 0)
+}
+
+// `settled` is the profile of the proposal's top with the neighbor's first `known` capsules.
+fn complete(take comparison: Comparison, limit: Int, settled: [Int], known: Size) -> Profile {
+  proved require settled.size <= comparison.proposal.capsules.size,
+    known <= comparison.neighbor.capsules.size
+  proved require is_profile(
+    settled,
+    comparison.measure,
+    comparison.proposal.capsules[..settled.size],
+    comparison.neighbor.capsules[..known],
+    limit,
+  )
+
+  (measure, proposal, neighbor) = (comparison.measure, comparison.proposal, comparison.neighbor)
+  scores = if comparison.closest.score >= limit {
+    List.filled(proposal.capsules.size, limit)
+  } else {
+    least_scores(measure, proposal.value, neighbor.value, limit, settled, known)
+  }
+
+  Profile { comparison, limit, scores }
+}
+
+// A score, and the neighbor's capsule that last lowered one.
+data Low { score: Int, theirs: Size }
+
+fn least_scores(
+  measure: Measure,
+  proposal: WellPath,
+  neighbor: WellPath,
+  limit: Int,
+  settled: [Int],
+  known: Size,
+) -> List<Int> {
+  proved require settled.size <= proposal.capsules.size, known <= neighbor.capsules.size
+  proved require is_profile(
+    settled,
+    measure,
+    proposal.capsules[..settled.size],
+    neighbor.capsules[..known],
+    limit,
+  )
+
+  claim is_profile(result, measure, proposal.capsules, neighbor.capsules, limit)
+
+  var scores = List<Int>(), low = Low { score: limit, theirs: 0 }
+  for section, envelope in proposal.sections {
+    is_settled = proposal.section_end(section) <= settled.size
+    first = if is_settled { known / section_size } else { 0 }
+    nearby = sections_near(measure, envelope, neighbor, first, limit)
+    for i in section * section_size..proposal.section_end(section) {
+      low.score = if is_settled { settled[i] } else { limit }
+      if not nearby.is_empty() {
+        low = lowest(measure, proposal.capsules[i], neighbor, nearby, low)
+      }
+
+      scores.push(low.score)
+    }
+  }
+
+  scores
+}
+
+// The neighbor's sections, from `first` on, that could score below the limit.
+fn sections_near(
+  measure: Measure,
+  envelope: Envelope,
+  neighbor: WellPath,
+  first: Size,
+  limit: Int,
+) -> List<Size> {
+  var nearby = List<Size>()
+  for section in first..neighbor.sections.size {
+    if measure.envelope_floor(envelope, neighbor.sections[section]) < limit { nearby.push(section) }
+  }
+
+  nearby
+}
+
+fn lowest(
+  measure: Measure,
+  ours: Capsule,
+  neighbor: WellPath,
+  sections: [Size],
+  so_far: Low,
+) -> Low {
+  // What was nearest to the capsule above is a good guess, which rules out most of the others.
+  var low = so_far.lowered(measure, ours, neighbor, so_far.theirs)
+  envelope = ours.envelope()
+  for section in sections {
+    if measure.envelope_floor(envelope, neighbor.sections[section]) >= low.score { continue }
+    for j in section * section_size..neighbor.section_end(section) {
+      low = low.lowered(measure, ours, neighbor, j)
+    }
+  }
+
+  low
+}
+
+fn Low.lowered(self, measure: Measure, ours: Capsule, neighbor: WellPath, theirs: Size) -> Low {
+  capsule = neighbor.capsules[theirs]
+  if measure.envelope_floor(ours.envelope(), capsule.envelope()) >= @score { return self }
+  score = measure.between(ours, capsule)
+  if score < @score { Low { score, theirs } } else { self }
+}
+
+// ## What the claims mean
+
+pub spec fn Profile.is_about(
+  self,
+  measure: Measure,
+  proposal: WellPath,
+  neighbor: WellPath,
+  limit: Int,
+) -> Bool {
+  is_profile(@scores, measure, proposal.capsules, neighbor.capsules, limit)
+    and search.is_closest(@comparison.closest, measure, proposal, neighbor)
+}
+
+pub spec fn is_profile(
+  scores: [Int],
+  measure: Measure,
+  ours: [Capsule],
+  theirs: [Capsule],
+  limit: Int,
+) -> Bool {
+  scores.size == ours.size and every i, a in ours {
+    scores[i] <= limit
+      and (every b in theirs { measure.between(a, b) >= scores[i] })
+      and (scores[i] == limit or any b in theirs { measure.between(a, b) == scores[i] })
+  }
+}
