@@ -403,6 +403,7 @@ test "the worst factor isn't the least clearance, and `from` skips the hole abov
     whole = """
       CHECKING plan depth=3000.000 neighbors=3 from=0.000
       FACTOR deep conflict factor=1.309 distance=15.000 depth=2502.500 neighbor_depth=102.500
+      STRETCH deep top=2490.000 bottom=2515.000 factor=1.309
       FACTOR slot near factor=1.746 distance=2.500 depth=50.000 neighbor_depth=50.000
       VERDICT conflict conflict=1 near=1 distant=1 unchecked=0 from=0.000
       """
@@ -410,6 +411,7 @@ test "the worst factor isn't the least clearance, and `from` skips the hole abov
     expect separation(plan, "1.5 5 2514.999") == """
       CHECKING plan depth=3000.000 neighbors=3 from=2514.999
       FACTOR deep conflict factor=1.459 distance=16.770 depth=2510.000 neighbor_depth=102.500
+      STRETCH deep top=2510.000 bottom=2515.000 factor=1.459
       VERDICT conflict conflict=1 near=0 distant=2 unchecked=0 from=2514.999
       """
     expect separation(plan, "1.5 5 2515") == """
@@ -424,10 +426,44 @@ test "the worst factor isn't the least clearance, and `from` skips the hole abov
     expect separation(plan, "1.5 5") == """
       CHECKING plan depth=3000.000 neighbors=3 from=0.000
       FACTOR deep conflict factor=1.309 distance=15.000 depth=2502.500 neighbor_depth=102.500
+      STRETCH deep top=2490.000 bottom=2515.000 factor=1.309
       FACTOR far conflict factor=1.340 distance=500.099 depth=2985.000 neighbor_depth=2995.000
+      STRETCH far top=2630.000 bottom=3000.000 factor=1.340
       FACTOR slot near factor=1.746 distance=2.500 depth=50.000 neighbor_depth=50.000
       VERDICT conflict conflict=2 near=1 distant=0 unchecked=0 from=0.000
       """
+  })
+}
+
+test "a neighbor that's met twice has two stretches, whether or not the first is reused" {
+  with_server(() => {
+    plan = add("plan planned 0 0 0 0.5 4", "1000 0 0")
+    _ = add(
+      "twice drilled 4 -102.5 502.5 0.5 0",
+      "0 90 90\n200 90 90\n300 0 0\n1300 0 0\n1400 90 270\n1700 90 270",
+    )
+    request = "SEPARATION {plan} 1.5 5"
+    for reused in ["nothing", "all"] {
+      expect send(request) == """
+        CHECKING plan depth=1000.000 neighbors=1 from=0.000
+        FACTOR twice conflict factor=1.317 distance=4.000 depth=502.500 neighbor_depth=102.500 reused={reused}
+        STRETCH twice top=500.000 bottom=505.000 factor=1.317
+        VERDICT conflict conflict=1 near=0 distant=0 unchecked=0 from=0.000
+        """
+    }
+
+    expect send("EXTEND {plan}\n2000 0 0\nEND") == "OK"
+    for (reused, on) in [("upper", "planner"), ("nothing", "later")] {
+      expect send(request, on) == """
+        CHECKING plan depth=2000.000 neighbors=1 from=0.000
+        FACTOR twice conflict factor=0.528 distance=4.003 depth=1630.000 neighbor_depth=1497.500 reused={reused}
+        STRETCH twice top=500.000 bottom=505.000 factor=1.317
+        STRETCH twice top=1615.000 bottom=1645.000 factor=0.528
+        VERDICT conflict conflict=1 near=0 distant=0 unchecked=0 from=0.000
+        """
+      power_loss()
+      start([])
+    }
   })
 }
 
@@ -435,8 +471,12 @@ test "a sidetrack is clear from where it has left its parent" {
   with_server(() => {
     _ = add("parent drilled 0 0 0 0.5 4", "3000 0 0")
     side = add("side planned 0 0 0 0.5 4", "1800 0 0\n2100 30 90\n2600 30 90")
-    for numbers in ["1.5 5 1800", "1.5 5"] {
-      expect separation(side, numbers).contains("\nFACTOR parent conflict factor=0.000 ")
+    for (numbers, top) in [("1.5 5 1800", 1800), ("1.5 5", 0)] {
+      reply = separation(side, numbers)
+      lines = reply.lines()
+      expect lines[1].starts_with("FACTOR parent conflict factor=0.000 ")
+      expect lines[2] == "STRETCH parent top={top}.000 bottom=1975.000 factor=0.000"
+      expect lines[3].starts_with("VERDICT conflict ")
     }
 
     below = separation(side, "1.5 5 1975")
@@ -460,7 +500,9 @@ test "a factor right on the limit is near, and one right on the watch is distant
     expect separation(plan, "1.501 5") == """
       CHECKING plan depth=100.000 neighbors=3 from=0.000
       FACTOR a conflict factor=1.500 distance=3.020 depth=5.000 neighbor_depth=5.000
+      STRETCH a top=0.000 bottom=100.000 factor=1.500
       FACTOR b conflict factor=1.500 distance=3.020 depth=5.000 neighbor_depth=5.000
+      STRETCH b top=0.000 bottom=100.000 factor=1.500
       VERDICT conflict conflict=2 near=0 distant=1 unchecked=0 from=0.000
       """
   })
@@ -474,6 +516,7 @@ test "wells with no uncertainty conflict only where they touch" {
     expect separation(plan, "1 20") == """
       CHECKING plan depth=100.000 neighbors=2 from=0.000
       FACTOR hit conflict factor=0.000 distance=0.000 depth=5.000 neighbor_depth=5.000
+      STRETCH hit top=0.000 bottom=100.000 factor=0.000
       VERDICT conflict conflict=1 near=0 distant=1 unchecked=0 from=0.000
       """
   })

@@ -2,7 +2,6 @@
 // below a limit are worked out, and the limit stands in for the rest.
 import ./comparison { Comparison }
 import ./measure { Measure }
-import ./search
 import ./well_path { Capsule, Envelope, WellPath, section_size }
 
 pub type Profile {
@@ -156,8 +155,10 @@ pub spec fn Profile.is_about(
   neighbor: WellPath,
   limit: Int,
 ) -> Bool {
-  is_profile(@scores, measure, proposal.capsules, neighbor.capsules, limit)
-    and search.is_closest(@comparison.closest, measure, proposal, neighbor)
+  @comparison.measure == measure
+    and @comparison.proposal.value == proposal
+    and @comparison.neighbor.value == neighbor
+    and @limit == limit
 }
 
 pub spec fn is_profile(

@@ -3,6 +3,7 @@ import ./geometry { Point }
 import ./measure { Measure }
 import ./scan { Encounter }
 import ./state { Well }
+import ./stretch { Stretch }
 import ./uncertainty { Radius }
 import ./units { Depth }
 import ./verdict { Criteria, Finding, Standing }
@@ -47,6 +48,18 @@ pub fn approach(encounter: Encounter, criteria: Criteria) -> Text {
   ]
 
   "{keyword} {words.join(" ")}\n"
+}
+
+pub fn stretch_lines(neighbor: Str, stretches: [Stretch]) -> Text {
+  claim not says_clear(result)
+
+  var reply = ""
+  for stretch in stretches {
+    (top, bottom) = (units.format(stretch.top), units.format(stretch.bottom))
+    reply.add("STRETCH {neighbor} top={top} bottom={bottom} factor={units.format(stretch.score)}\n")
+  }
+
+  reply
 }
 
 pub fn summary(findings: [Finding], criteria: Criteria) -> Text {

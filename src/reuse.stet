@@ -12,6 +12,7 @@ import ./conversion { Conversion }
 import ./counted { Counted }
 import ./floor { Floor }
 import ./measure { Measure }
+import ./profile { Profile }
 import ./room { has_room }
 import ./survey { Survey }
 import ./well_path { WellPath }
@@ -25,6 +26,7 @@ const max_bytes = 320_000_000
 // Roughly what each takes. A path or a survey counts again for each entry that shares it.
 const capsule_bytes = 80
 const row_bytes = 24
+const score_bytes = 8
 
 pub shared port Recent = Cache {
   conversion,
@@ -33,15 +35,21 @@ pub shared port Recent = Cache {
   keep_floor,
   comparison,
   keep_comparison,
+  profile,
+  keep_profile,
 }
 
 // The names of a proposal and a neighbor, and what's measured between them.
 pub data Pair { proposal: Text, neighbor: Text, measure: Measure }
 
+// Both kinds share one cache, so that either can have all of its room. A profile's key has its
+// limit.
+type Measurement = compared(Comparison) | profiled(Frozen<Profile>)
+
 pub type Cache {
   conversions: Lru<Text, Frozen<Conversion>>,
   floors: Lru<Pair, Floor>,
-  comparisons: Lru<Pair, Comparison>,
+  measurements: Lru<(Pair, Int?), Measurement>,
 }
 
 pub fn Cache.new(memory_limit: Int? = none) -> Cache {
@@ -49,7 +57,7 @@ pub fn Cache.new(memory_limit: Int? = none) -> Cache {
   Cache {
     conversions: Lru.new(max_entries, bytes),
     floors: Lru.new(max_entries, bytes),
-    comparisons: Lru.new(max_entries, bytes),
+    measurements: Lru.new(max_entries, bytes),
   }
 }
 
@@ -69,12 +77,26 @@ fn Cache.keep_floor(edit self, pair: Pair, take entry: Floor, may_grow: Bool) {
   _ = @floors.put(pair, entry, weight)
 }
 
-fn Cache.comparison(edit self, pair: Pair) -> Comparison? { @comparisons.get(pair) }
+fn Cache.comparison(edit self, pair: Pair) -> Comparison? {
+  :compared(entry) = try @measurements.get((pair, none)) else return none
+  entry
+}
 
 fn Cache.keep_comparison(edit self, pair: Pair, take entry: Comparison, may_grow: Bool) {
   weight = entry.capsule_count() * capsule_bytes
-  if not may_grow { @comparisons.shrink_before_put(weight) }
-  _ = @comparisons.put(pair, entry, weight)
+  if not may_grow { @measurements.shrink_before_put(weight) }
+  _ = @measurements.put((pair, none), :compared(entry), weight)
+}
+
+fn Cache.profile(edit self, pair: Pair, limit: Int) -> Frozen<Profile>? {
+  :profiled(entry) = try @measurements.get((pair, limit)) else return none
+  entry
+}
+
+fn Cache.keep_profile(edit self, pair: Pair, take entry: Frozen<Profile>, may_grow: Bool) {
+  weight = entry.comparison.capsule_count() * capsule_bytes + entry.scores.size * score_bytes
+  if not may_grow { @measurements.shrink_before_put(weight) }
+  _ = @measurements.put((pair, entry.limit), :profiled(entry), weight)
 }
 
 // ## Work
@@ -120,5 +142,22 @@ pub fn compare(pair: Pair, proposal: Frozen<WellPath>, neighbor: Frozen<WellPath
   earlier = Recent.comparison(pair)
   current = try cores.compute(() => Comparison(pair.measure, proposal, neighbor, earlier))
   Recent.keep_comparison(pair, current, config.has_memory_for_growth())
+  current
+}
+
+pub fn profile(
+  pair: Pair,
+  proposal: Frozen<WellPath>,
+  neighbor: Frozen<WellPath>,
+  limit: Int,
+) -> Frozen<Profile>? {
+  claim if result is some(found) {
+    found.is_about(pair.measure, proposal.value, neighbor.value, limit)
+  }
+
+  earlier = Recent.profile(pair, limit)
+  current =
+    try cores.compute(() => Frozen.of(Profile(pair.measure, proposal, neighbor, limit, earlier)))
+  Recent.keep_profile(pair, current, config.has_memory_for_growth())
   current
 }

@@ -4,6 +4,7 @@ import ./measure { Measure }
 import ./conversion { capsules_of }
 import ./counted { counted_capsules }
 import ./geometry
+import ./stretch { Stretch }
 import ./survey { Survey }
 import ./uncertainty
 import ./units { Depth }
@@ -28,6 +29,22 @@ pub spec fn is_least_score(
   has_room(measure, proposal, neighbor, score) and any ours in counted_capsules(measure, proposal) {
     any theirs in capsules_of(neighbor) { measure.between(ours, theirs) == score }
   }
+}
+
+pub spec fn has_stretches(
+  measure: Measure,
+  proposal: Survey,
+  neighbor: Survey,
+  limit: Int,
+  stretches: [Stretch],
+) -> Bool {
+  stretch.are_stretches(
+    stretches,
+    measure,
+    counted_capsules(measure, proposal),
+    capsules_of(neighbor),
+    limit,
+  )
 }
 
 // The room is really there. Any point of one well's chords is far enough from any point of the
@@ -105,6 +122,27 @@ pub proof fn less_sure_surveys_have_no_more_room(
     is_least_score(measure, unsure.0, unsure.1, unsure_room)
 
   claim unsure_room <= sure_room
+
+  capsules_only_widen(measure, sure.0, unsure.0)
+  capsules_only_widen(:clearance, sure.1, unsure.1)
+}
+
+// Nor does it shorten a stretch.
+pub proof fn less_sure_surveys_have_no_shorter_stretch(
+  measure: Measure,
+  sure: (Survey, Survey),
+  unsure: (Survey, Survey),
+  limit: Int,
+  sure_stretches: [Stretch],
+  unsure_stretches: [Stretch],
+) {
+  require is_no_surer(unsure.0, sure.0), is_no_surer(unsure.1, sure.1)
+  require has_stretches(measure, sure.0, sure.1, limit, sure_stretches)
+  require has_stretches(measure, unsure.0, unsure.1, limit, unsure_stretches)
+
+  claim every inner in sure_stretches {
+    any outer in unsure_stretches { outer.first <= inner.first and inner.last <= outer.last }
+  }
 
   capsules_only_widen(measure, sure.0, unsure.0)
   capsules_only_widen(:clearance, sure.1, unsure.1)

@@ -8,15 +8,17 @@ import ./counted { Counted }
 import ./conversion
 import ./geometry
 import ./reuse { Pair }
-import ./room { has_room, is_least_score }
+import ./room { has_room, has_stretches, is_least_score }
 import ./state { Well }
+import ./stretch { Stretch }
 import ./verdict { Criteria, Finding }
-import ./well_path { Chord, Envelope, WellPath }
+import ./well_path { Chord, Envelope }
 
 // The number of neighbors that one scan works on at once.
 const batch_size = 4
 
 // Where the proposal comes closest to one neighbor. The distance is between their centerlines.
+// Only a factor has stretches.
 pub data Encounter {
   neighbor: Text,
   score: Int,
@@ -24,6 +26,7 @@ pub data Encounter {
   depth: Int,
   neighbor_depth: Int,
   reused: Reused,
+  stretches: List<Stretch>,
 }
 
 // Returns a finding for each neighbor. Those within range are passed to `report`, worst first, each
@@ -54,7 +57,8 @@ pub fn run<E>(
     if are_enclosed(proposal, neighbors) { follows_those_announced(next) }
   }
 
-  // Each one has its neighbor's own score, and none that was found in range is left out.
+  // Each one has its neighbor's own score and stretches, and none that was found in range is left
+  // out.
   claim before announce(next, _) {
     any neighbor in neighbors { next.is_with(proposal, neighbor, criteria) }
   }
@@ -255,15 +259,22 @@ fn examine(
   }
 
   theirs = try reuse.convert(neighbor.name, neighbor.survey)
-  compared = try reuse.compare(pair, ours.path, theirs.path)
+  (compared, stretches) = match criteria.measure {
+    :clearance => (try reuse.compare(pair, ours.path, theirs.path), List<Stretch>())
+    :factor(_) => {
+      profile = try reuse.profile(pair, ours.path, theirs.path, criteria.margin)
+      (profile.comparison, stretch.find_all(profile.value))
+    }
+  }
+
   prove is_least_score(ours.measure, ours.survey.value, theirs.survey.value, compared.closest.score)
-  Progress.measured(describe(neighbor.name, compared, ours.path.value, theirs.path.value))
+  Progress.measured(describe(neighbor.name, compared, stretches))
 }
 
-fn describe(name: Str, compared: Comparison, proposal: WellPath, neighbor: WellPath) -> Encounter {
+fn describe(name: Str, compared: Comparison, take stretches: List<Stretch>) -> Encounter {
   closest = compared.closest
-  ours = proposal.capsules[closest.ours].chord
-  theirs = neighbor.capsules[closest.theirs].chord
+  ours = compared.proposal.capsules[closest.ours].chord
+  theirs = compared.neighbor.capsules[closest.theirs].chord
   (along_ours, along_theirs) = geometry.closest_fractions(ours.segment, theirs.segment)
   Encounter {
     neighbor: name,
@@ -272,6 +283,7 @@ fn describe(name: Str, compared: Comparison, proposal: WellPath, neighbor: WellP
     depth: depth_along(ours, along_ours),
     neighbor_depth: depth_along(theirs, along_theirs),
     reused: compared.reused,
+    stretches,
   }
 }
 
@@ -285,6 +297,13 @@ fn depth_along(chord: Chord, fraction: F64) -> Int {
 spec fn Encounter.is_with(self, proposal: Well, neighbor: Well, criteria: Criteria) -> Bool {
   @neighbor == neighbor.name
     and is_least_score(criteria.measure, proposal.survey.value, neighbor.survey.value, @score)
+    and if criteria.measure is :factor(_) {
+      has_stretches(
+        criteria.measure, proposal.survey.value, neighbor.survey.value, criteria.margin, @stretches,
+      )
+    } else {
+      @stretches.is_empty()
+    }
 }
 
 spec fn Progress.is_true_of(self, proposal: Well, neighbor: Well, criteria: Criteria) -> Bool {

@@ -8,7 +8,7 @@ import ./protocol { Request }
 import ./refusal { Refusal }
 import ./replies
 import ./reuse
-import ./scan
+import ./scan { Encounter }
 import ./state { database, State, Well }
 import ./survey
 import ./verdict { Criteria }
@@ -108,9 +108,20 @@ fn send_check(edit connection: Connection, handle: Str, criteria: Criteria) {
     neighbors,
     criteria,
     check_time_limit,
-    encounter => send_now(edit connection, replies.approach(encounter, criteria)),
+    encounter => send_encounter(edit connection, encounter, criteria),
   )
   connection.send(replies.summary(findings, criteria))
+}
+
+fn send_encounter(edit connection: Connection, encounter: Encounter, criteria: Criteria) {
+  claim before Connection.send(_, line) { not replies.says_clear(line) }
+
+  connection.send(replies.approach(encounter, criteria))
+  for batch in encounter.stretches.chunks(1000) {
+    connection.send(replies.stretch_lines(encounter.neighbor, batch))
+  }
+
+  connection.flush()
 }
 
 // Both come from the same moment, and later changes don't affect the check.
