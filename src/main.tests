@@ -338,7 +338,7 @@ test "an extension doesn't undo a replacement or a removal that it races with" {
 // Returns what a check reused for each neighbor.
 fn reuse_in(reply: Str) -> List<Text> {
   reply.lines().filter_map(line => {
-    ["APPROACH", name, _, _, _, _, _, reused] = line.words().list() else return none
+    ["APPROACH" | "FACTOR", name, _, _, _, _, _, reused] = line.words().list() else return none
     "{name} {reused}"
   })
 }
@@ -548,6 +548,67 @@ test "a SEPARATION is refused for its first wrong number, then its handle, then 
       CHECKING plan depth=100.000 neighbors=0 from=99.999
       VERDICT clear conflict=0 near=0 distant=0 unchecked=0 from=99.999
       """
+  })
+}
+
+test "a SEPARATION builds on the last with its numbers, whatever was asked in between" {
+  with_server(() => {
+    plan = add("plan planned 0 0 0 0.5 4", "1000 0 0")
+    a = add("a drilled 5 0 0 0.5 4", "500 0 0")
+    _ = add("b drilled 30 0 0 0.5 4", "2000 0 0")
+    requests: List<Text> = [
+      "SEPARATION {plan} 1.5 5",
+      "CHECK {plan} 1.5 50",
+      "SEPARATION {plan} 2 5",
+      "SEPARATION {plan} 1.5 5 333",
+    ]
+    for (extended, reused) in [
+      ("", ["a reused=nothing", "b reused=nothing"]),
+      ("", ["a reused=all", "b reused=all"]),
+      (a[..], ["a reused=upper", "b reused=all"]),
+      (plan[..], ["a reused=upper", "b reused=upper"]),
+    ] {
+      if not extended.is_empty() { expect send("EXTEND {extended}\n1030 0 0\nEND") == "OK" }
+      for request in requests {
+        expect reuse_in(send(request)).join(", ") == reused.join(", ")
+      }
+    }
+  })
+}
+
+test "a SEPARATION that runs out of time has all of a neighbor's lines or none" {
+  with_server(() => {
+    count = 900
+    add_line_of_wells(count)
+    plan = add("plan planned -50 0 0 50 0", "1 0 0")
+    for (numbers, verdict) in [("1 20", "unfinished"), ("20 20", "conflict")] {
+      lines = check_slowly("SEPARATION {plan} {numbers}", () => wait(45s))
+      reported = lines.count(line => line.starts_with("FACTOR "))
+      conflicts = lines.count(line => line.contains(" conflict factor="))
+      expect 0 < reported < count
+      expect lines.count(line => line.starts_with("STRETCH ")) == conflicts
+      expect lines.last()
+        == "VERDICT {verdict} conflict={conflicts} near={reported - conflicts} distant=0 unchecked={count - reported} from=0.000"
+    }
+  })
+}
+
+test "SEPARATIONs with different numbers that race with an extension each see all of it or none" {
+  with_server(() => {
+    plan = add("plan planned 0 0 0 1 0", "100 0 0")
+    rig = add("rig drilled 4 0 0 1 0", "50 0 0")
+    numbers: List<Text> = ["2 5", "2 5", "3 5", "2 5 20"]
+    requests = numbers.map(some_numbers => "SEPARATION {plan} {some_numbers}")
+      + ["EXTEND {rig}\n60 0 0\n70 0 0\nEND"]
+    replies = simulate(only: [], () => tasks.map_index(5, i => send(requests[i], on: "client-{i}")))
+    expect replies[4] == "OK"
+    for i, top in [0, 0, 0, 20] {
+      stretches = [55, 75].map(
+        bottom => "\nSTRETCH rig top={top}.000 bottom={bottom}.000 factor=1.990\nVERDICT conflict "
+      )
+      expect stretches.any(stretch => replies[i].contains(stretch))
+      expect separation(plan, numbers[i]).contains(stretches[1])
+    }
   })
 }
 

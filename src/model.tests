@@ -1,11 +1,13 @@
 // Runs generated requests on the real server and on a plain list of wells, and compares the two.
 import server/scenarios { kill, power_loss, start, write_bytes }
 import ./measure { Measure }
+import ./geometry
 import ./main
 import ./samples { Leg, Revision, Sketch, convert }
 import ./state { Kind }
 import ./survey { Row, Survey }
 import ./units
+import ./well_path { Capsule }
 
 with scenarios
 
@@ -68,6 +70,74 @@ fn expect_check_agrees(wells: [ModelWell], proposal: ModelWell, margin: Int, ran
     == plain_check(wells, proposal, margin, range)
 }
 
+// The ticket's words, for one pair of chords.
+fn plain_factor(a: Capsule, b: Capsule) -> Int {
+  max(geometry.distance(a.chord.segment, b.chord.segment) - 20, 0) * 1000
+    / max(a.radius + b.radius, 1)
+}
+
+data Numbers { limit: Int, watch: Int, from: Int }
+
+// Returns the neighbor's factor and its lines. Those leave out all that comes after the distance.
+fn plain_neighbor(proposal: ModelWell, neighbor: ModelWell, numbers: Numbers) -> (Int, List<Text>) {
+  theirs = convert(neighbor.sketch.survey()).capsules
+  worst_pairs = convert(proposal.sketch.survey()).capsules
+    .filter(a => a.chord.bottom > numbers.from)
+    .map(a => {
+      b = theirs.min_by(other => plain_factor(a, other)) else panic("a path has chords")
+      (plain_factor(a, b), a.chord, b.chord)
+    })
+
+  (factor, ours, nearest) = worst_pairs.min_by(pair => pair.0) else panic("some chord counts")
+  if factor >= numbers.watch { return (factor, []) }
+
+  standing = if factor < numbers.limit { "conflict" } else { "near" }
+  distance = units.format(geometry.distance(ours.segment, nearest.segment))
+  var lines: List<Text> = [
+    "FACTOR {neighbor.name} {standing} factor={units.format(factor)} distance={distance}",
+  ]
+  for run in worst_pairs.chunks_by(pair => pair.0 < numbers.limit) {
+    least = run.map(pair => pair.0).min() else panic("a run has chords")
+    if least >= numbers.limit { continue }
+    (top, bottom) = (units.format(run[0].1.top), units.format(run[run.size - 1].1.bottom))
+    lines.push("STRETCH {neighbor.name} top={top} bottom={bottom} factor={units.format(least)}")
+  }
+
+  (factor, lines)
+}
+
+fn plain_separation(wells: [ModelWell], proposal: ModelWell, numbers: Numbers) -> List<Text> {
+  total_depth = proposal.sketch.survey().total_depth()
+  if numbers.from >= total_depth { return ["ERR bad_value field=from"] }
+
+  found = wells
+    .filter(well => well.kind is :drilled and well.name != proposal.name)
+    .sorted_by(well => well.name[..])
+    .map(well => plain_neighbor(proposal, well, numbers))
+    .sorted_by(each => each.0)
+  conflicts = found.count(each => each.0 < numbers.limit)
+  distant = found.count(each => each.0 >= numbers.watch)
+  verdict = if conflicts > 0 { "conflict" } else { "clear" }
+  counts =
+    "conflict={conflicts} near={found.size - conflicts - distant} distant={distant} unchecked=0"
+  (depth, from) = (units.format(total_depth), units.format(numbers.from))
+  var lines: List<Text> = [
+    "CHECKING {proposal.name} depth={depth} neighbors={found.size} from={from}",
+  ]
+  lines + found.flat_map(each => each.1) + ["VERDICT {verdict} {counts} from={from}"]
+}
+
+fn expect_separation_agrees(wells: [ModelWell], proposal: ModelWell, numbers: Numbers) {
+  reply = send(
+    "SEPARATION {proposal.handle} {numbers_text([numbers.limit, numbers.watch, numbers.from])}"
+  )
+  expect reply.lines().map(line => if line.starts_with("FACTOR ") {
+    "{line.cut_text(" depth=").0}"
+  } else {
+    "{line}"
+  }) == plain_separation(wells, proposal, numbers)
+}
+
 fn expect_server_agrees(wells: [ModelWell]) {
   listed = wells.map(well => {
     depth = units.format(well.sketch.survey().total_depth())
@@ -82,10 +152,15 @@ fn expect_server_agrees(wells: [ModelWell]) {
     range = max(plain_clearance(proposal, neighbor) + 1, 0)
     expect_check_agrees(wells, proposal, range / 2, range)
   }
+
+  // The same numbers each time, so that it builds on the last answer.
+  expect_separation_agrees(wells, proposal, Numbers { limit: 3000, watch: 20_000, from: 7000 })
 }
 
 // There are few names, so that one often passes to another well, with the old one's work cached.
 type Name = a | b | c | d
+
+type Factor = Int where 1000 <= it <= 20_000
 
 type Action =
   | add(Name, Kind, Sketch)
@@ -93,6 +168,7 @@ type Action =
   | replace(which: u8, Name, Kind, Revision)
   | remove(which: u8)
   | check(which: u8, margin: u16, beyond: u16)
+  | separation(which: u8, Factor, Factor, half_meters: u8)
   | kill
   | power_loss
 
@@ -131,6 +207,10 @@ fn take_action(edit wells: List<ModelWell>, action: Action) {
     }
     :check(which, margin, beyond) => if not wells.is_empty() {
       expect_check_agrees(wells, wells[which % wells.size], margin, Int(margin) + beyond)
+    }
+    :separation(which, one, other, from) => if not wells.is_empty() {
+      numbers = Numbers { limit: min(one, other), watch: max(one, other), from: Int(from) * 500 }
+      expect_separation_agrees(wells, wells[which % wells.size], numbers)
     }
     :kill | :power_loss => {
       if action is :kill { kill() } else { power_loss() }
