@@ -44,6 +44,20 @@ class Client:
             approaches.append(dict(word.split("=") for word in line.split()[3:]))
         return approaches, line
 
+    def separation(self, handle, numbers):
+        """Returns the fields of each factor, with those of its stretches, and the verdict's line."""
+        assert self.ask(f"SEPARATION {handle} {numbers}").startswith("CHECKING ")
+        factors = []
+        while not (line := self.read()).startswith("VERDICT "):
+            keyword, name, *words = line.split()
+            fields = dict(word.split("=") for word in words if "=" in word)
+            if keyword == "FACTOR":
+                factors.append(fields | {"name": name, "stretches": []})
+            else:
+                assert (keyword, name) == ("STRETCH", factors[-1]["name"]), line
+                factors[-1]["stretches"].append(fields)
+        return factors, line
+
 
 def clearances(approaches):
     return [float(approach["clearance"]) for approach in approaches]
@@ -60,7 +74,14 @@ def longest_surveys():
     assert 10.0 < float(first["clearance"]) < 10.1, first
     assert verdict.startswith("VERDICT clear"), verdict
 
+    # 49.98 m is twice the sum of their uncertainties at about 12.5 km.
+    [factor], _ = client.separation(plan, "2 5")
+    [stretch] = factor["stretches"]
+    assert 12_500 < float(stretch["top"]) < 12_560 and stretch["bottom"] == "20000.000", stretch
+    assert stretch["factor"] == factor["factor"] and 1.25 <= float(factor["factor"]) < 1.26, factor
+
     assert client.ask(f"EXTEND {rig}", rows[-1], "END") == "OK"
+    assert client.separation(plan, "2 5")[0] == [factor | {"reused": "upper"}]
     [second], _ = client.check(plan, 5, 100)
     assert second == first | {"reused": "upper"}, second
     assert client.listing(f"PATH {rig}")[-1] == "20000.000 7000000.000 517420.508 10000.000 20.000"
@@ -72,9 +93,9 @@ def longest_surveys():
         assert client.ask(f"REMOVE {handle}") == "OK"
 
 
-def timed_check(client, handle, reach):
+def timed(request, handle, verdict):
     started = time.monotonic()
-    assert client.check(handle, 5, reach)[1].startswith("VERDICT clear")
+    assert request(handle)[1].startswith(f"VERDICT {verdict}")
     return time.monotonic() - started
 
 
@@ -85,18 +106,23 @@ def rechecks():
     rigs = [client.add(f"rig-{i} drilled 0 {500 + 10 * i} 0 0 1", rows) for i in range(60)]
     depth = 2 * len(rows)
 
-    # The short range rules every neighbor out, and the long one measures them all.
-    for reach in (5, 5000):
-        plan = client.add(f"plan-{reach} planned 0 0 0 0 1", rows)
-        first = timed_check(client, plan, reach)
+    # The short range and the low watch rule every neighbor out. The others measure all or most.
+    for name, request, verdict in [
+        ("short", lambda plan: client.check(plan, 5, 5), "clear"),
+        ("long", lambda plan: client.check(plan, 5, 5000), "clear"),
+        ("low", lambda plan: client.separation(plan, "1 1"), "clear"),
+        ("high", lambda plan: client.separation(plan, "20 20 1001"), "conflict"),
+    ]:
+        plan = client.add(f"{name} planned 0 0 0 0 1", rows)
+        first = timed(request, plan, verdict)
         for extended in ([], [plan], rigs, [plan] + rigs):
             times = []
             for _ in range(5):  # The best of several, since a busy machine may slow any one.
                 depth += 1
                 for handle in extended:
                     assert client.ask(f"EXTEND {handle}", f"{depth} 60 45", "END") == "OK"
-                times.append(timed_check(client, plan, reach))
-            assert min(times) < first / 4, (reach, len(extended), min(times), first)
+                times.append(timed(request, plan, verdict))
+            assert min(times) < first / 4, (name, len(extended), min(times), first)
 
 
 def add_pad(pad):
@@ -130,7 +156,33 @@ def full_field():
     assert [room for room in everything if room < 100] == clearances(checks[0][0])
 
 
-def each_kind_of_request(spare):
+def watch_among_many():
+    """In a full grid of upright wells, a watch of 5 takes in the same ones as a range of 100 m."""
+    def add_row(row):
+        client = Client()
+        for i in range(100):
+            client.add(f"{row}-{i} drilled {8 * row} {8 * i} 0 0.5 4", ["3000 0 0"])
+
+    with ThreadPoolExecutor(10) as pool:
+        list(pool.map(add_row, range(99)))
+
+    # Each plan is new, so no comparison is reused. The best of several is taken, as in rechecks.
+    client = Client()
+    plans = [client.add(f"plan-{i} planned 404 404 0 0.5 4", ["3000 0 0"]) for i in range(5)]
+    check_times, separation_times = [], []
+    for plan in plans:
+        check_times.append(timed(lambda h: client.check(h, 5, 100), plan, "conflict"))
+        separation_times.append(timed(lambda h: client.separation(h, "1.5 5"), plan, "conflict"))
+    assert min(separation_times) < 4 * min(check_times), (separation_times, check_times)
+
+    factors, verdict = client.separation(plans[0], "1.5 5")
+    assert len(factors) == len(client.check(plans[0], 5, 100)[0]) > 700
+    assert verdict.endswith("unchecked=0 from=0.000"), verdict
+    order = [(float(factor["factor"]), factor["name"]) for factor in factors]
+    assert order == sorted(order)
+
+
+def each_kind_of_request(spare, other):
     # A tight coil has about the most chords that a survey can.
     coil = [f"{2 * i} 90 {i * 179 % 360}" for i in range(MAX_ROWS)]
     client = Client()
@@ -142,22 +194,33 @@ def each_kind_of_request(spare):
     assert client.ask(f"REPLACE {handle} {spare} planned 1 0 0 0 0", *coil, "END") == "OK"
     assert len(client.listing(f"PATH {handle}")) > 90_000
 
+    # The coil comes back to this well on every turn.
+    assert client.ask(f"REMOVE {other}") == "OK"
+    client.add(f"{other} drilled 1 0 -50 0.05 0", ["100 0 0"])
+    factors, verdict = client.separation(handle, "20 20 1")
+    assert len(factors[0]["stretches"]) > 4000 and "unchecked=0" in verdict, verdict
+
 
 def small_machine():
     """The wells fit in memory easily, but their paths don't. However the caches were filled, every
     kind of request still works."""
     with ThreadPoolExecutor(10) as pool:
         pads = list(pool.map(add_pad, range(MAX_WELLS // 100)))
-    each_kind_of_request(pads[0][0])
+    each_kind_of_request(*pads[0][0:2])
 
     client = Client()
     for handle in pads[55][:3]:
         assert client.check(handle, 5, 100_000)[1].endswith("unchecked=0")
-    each_kind_of_request(pads[0][1])
+    each_kind_of_request(*pads[0][2:4])
 
     for pad in pads[1:]:
         assert client.check(pad[0], 5, 100)[1].endswith("unchecked=0")
-    each_kind_of_request(pads[0][2])
+    each_kind_of_request(*pads[0][4:6])
+
+    for pad in pads[1:]:
+        for numbers in ("20 20", "20 20 150"):
+            assert "unchecked=0" in client.separation(pad[0], numbers)[1]
+    each_kind_of_request(*pads[0][6:8])
 
 
 @contextmanager
@@ -179,6 +242,7 @@ def main():
         (longest_surveys, {}),
         (rechecks, {}),
         (full_field, {}),
+        (watch_among_many, {}),
         (small_machine, {"STET_MEMORY": "128M"}),
         (small_machine, {"STET_MEMORY": "256M"}),
     ]:
