@@ -58,13 +58,16 @@ fn axis_gap(a_low: Coordinate, a_high: Coordinate, b_low: Coordinate, b_high: Co
 
 // ## Segments
 
+// No two points of the grid are this far apart.
+const max_distance = 1_000_000 * kilometer
+
 // A lower bound on the distance between two segments, which is short by at most a millimeter and
 // one part in a million.
 //
 // Floats only propose the direction to measure in. The gap along any direction is a lower bound, so
 // their rounding can't make two segments seem further apart than they are.
 pub fn distance(a: Segment, b: Segment) -> Int {
-  claim result >= gap_between(a.bounds(), b.bounds())
+  claim gap_between(a.bounds(), b.bounds()) <= result <= max_distance
   claim never panics
 
   max(gap_between(a.bounds(), b.bounds()), gap_along(separating_direction(a, b), a, b))
@@ -116,8 +119,11 @@ fn component(fraction: F64) -> Component {
 
 // The width of the empty slab, square to `direction`, that has `a` behind it and `b` ahead.
 fn gap_along(direction: Direction, a: Segment, b: Segment) -> Int {
+  claim result <= max_distance
+
   scaled_gap = min(direction.dot(b.from), direction.dot(b.to))
     - max(direction.dot(a.from), direction.dot(a.to))
+  proof shadow_is_bounded(direction, a.from, b.from)
   if scaled_gap <= 0 { 0 } else { scaled_gap / direction.length_bound() }
 }
 

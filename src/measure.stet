@@ -1,4 +1,6 @@
 // The ways to score the space between two capsules. A lower score is worse.
+part proofs/measure
+
 import ./geometry
 import ./units { Depth }
 import ./well_path { Capsule, Chord, Envelope, chord_error }
@@ -20,51 +22,33 @@ pub fn Measure.counts(self, chord: Chord) -> Bool {
 pub fn Measure.between(self, a: Capsule, b: Capsule) -> Int {
   spec distance = geometry.distance(a.chord.segment, b.chord.segment)
 
-  // Both uncertainties, both curves and the clearance all fit between the chords.
-  claim if self is :clearance {
-    a.radius + chord_error + result + chord_error + b.radius <= distance
-  }
-
-  // A factor is the distance less 2 cm, over the sum of the uncertainties, rounded down.
-  claim if self is :factor(_) {
-    spec (room, doubt) = (max(distance - 20, 0), max(a.radius + b.radius, 1))
-    result * doubt <= room * 1000 < (result + 1) * doubt
-  }
-
+  claim result == @score_at(distance, a.radius + b.radius)
   claim result >= @envelope_floor(a.envelope(), b.envelope())
   claim never panics
 
+  proof @score_keeps_order(
+    geometry.gap_between(a.envelope().bounds, b.envelope().bounds),
+    a.radius + b.radius,
+    distance,
+    a.radius + b.radius,
+  )
   @score(geometry.distance(a.chord.segment, b.chord.segment), a.radius + b.radius)
 }
 
 // A floor is a quick lower bound on a score.
 pub fn Measure.envelope_floor(self, a: Envelope, b: Envelope) -> Int {
+  claim result == @score_at(geometry.gap_between(a.bounds, b.bounds), a.radius + b.radius)
+  claim never panics
+
   @score(geometry.gap_between(a.bounds, b.bounds), a.radius + b.radius)
 }
 
 fn Measure.score(self, distance: Int, radii: Int) -> Int {
+  claim result == @score_at(distance, radii)
+
   room = distance - 2 * chord_error
   match self {
     :clearance => room - radii
     :factor(_) => max(room, 0) * whole_factor / max(radii, 1)
   }
-}
-
-pub proof fn Measure.floor_holds(
-  self,
-  around_a: Envelope,
-  around_b: Envelope,
-  a: Capsule,
-  b: Capsule,
-) {
-  require around_a.encloses(a), around_b.encloses(b)
-
-  claim @envelope_floor(around_a, around_b) <= @between(a, b)
-
-  geometry.larger_boxes_are_no_further_apart(
-    around_a.bounds,
-    around_b.bounds,
-    a.chord.segment.bounds(),
-    b.chord.segment.bounds(),
-  )
 }

@@ -1,5 +1,7 @@
 // A proposal's profile has the least score of each of its capsules with one neighbor. Only scores
 // below a limit are worked out, and the limit stands in for the rest.
+part proofs/profile
+
 import ./comparison { Comparison }
 import ./measure { Measure }
 import ./well_path { Capsule, Envelope, WellPath, section_size }
@@ -87,15 +89,38 @@ fn least_scores(
 
   var scores = List<Int>(), low = Low { score: limit, theirs: 0 }
   for section, envelope in proposal.sections {
+    invariant scores.size == min(section * section_size, proposal.capsules.size)
+      and low.theirs < neighbor.capsules.size
+    invariant every done, score in scores {
+      is_least(score, measure, proposal.capsules[done], neighbor.capsules, limit)
+    }
+
     is_settled = proposal.section_end(section) <= settled.size
     first = if is_settled { known / section_size } else { 0 }
     nearby = sections_near(measure, envelope, neighbor, first, limit)
     for i in section * section_size..proposal.section_end(section) {
+      invariant scores.size == i and low.theirs < neighbor.capsules.size
+      invariant every done, score in scores {
+        is_least(score, measure, proposal.capsules[done], neighbor.capsules, limit)
+      }
+
       low.score = if is_settled { settled[i] } else { limit }
+      spec start = low.score
       if not nearby.is_empty() {
         low = lowest(measure, proposal.capsules[i], neighbor, nearby, low)
       }
 
+      proof nothing_is_lower(
+        measure,
+        proposal.capsules[i],
+        envelope,
+        neighbor,
+        if is_settled { known } else { 0 },
+        nearby,
+        limit,
+        start,
+        low,
+      )
       scores.push(low.score)
     }
   }
@@ -111,6 +136,11 @@ fn sections_near(
   first: Size,
   limit: Int,
 ) -> List<Size> {
+  claim every section in result { section < neighbor.sections.size }
+  claim every section in first..neighbor.sections.size {
+    result.has(section) or measure.envelope_floor(envelope, neighbor.sections[section]) >= limit
+  }
+
   var nearby = List<Size>()
   for section in first..neighbor.sections.size {
     if measure.envelope_floor(envelope, neighbor.sections[section]) < limit { nearby.push(section) }
@@ -126,12 +156,35 @@ fn lowest(
   sections: [Size],
   so_far: Low,
 ) -> Low {
+  proved require so_far.theirs < neighbor.capsules.size
+  proved require every section in sections { section < neighbor.sections.size }
+
+  claim result.may_replace(so_far.score, measure, ours, neighbor)
+  claim every section in sections {
+    holds_in_section(result.score, measure, ours, neighbor, section)
+  }
+
   // What was nearest to the capsule above is a good guess, which rules out most of the others.
   var low = so_far.lowered(measure, ours, neighbor, so_far.theirs)
   envelope = ours.envelope()
-  for section in sections {
-    if measure.envelope_floor(envelope, neighbor.sections[section]) >= low.score { continue }
+  for at, section in sections {
+    invariant low.may_replace(so_far.score, measure, ours, neighbor)
+    invariant every done in sections[..at] {
+      holds_in_section(low.score, measure, ours, neighbor, done)
+    }
+
+    if measure.envelope_floor(envelope, neighbor.sections[section]) >= low.score {
+      proof floor_holds_in_section(measure, ours, envelope, neighbor, section)
+      continue
+    }
+
+    spec start = low.score
     for j in section * section_size..neighbor.section_end(section) {
+      invariant low.score <= start and low.may_replace(so_far.score, measure, ours, neighbor)
+      invariant every done in section * section_size..j {
+        measure.between(ours, neighbor.capsules[done]) >= low.score
+      }
+
       low = low.lowered(measure, ours, neighbor, j)
     }
   }
@@ -168,9 +221,20 @@ pub spec fn is_profile(
   theirs: [Capsule],
   limit: Int,
 ) -> Bool {
-  scores.size == ours.size and every i, a in ours {
-    scores[i] <= limit
-      and (every b in theirs { measure.between(a, b) >= scores[i] })
-      and (scores[i] == limit or any b in theirs { measure.between(a, b) == scores[i] })
-  }
+  scores.size == ours.size
+    and every i, capsule in ours { is_least(scores[i], measure, capsule, theirs, limit) }
+}
+
+pub spec fn is_least(
+  score: Int,
+  measure: Measure,
+  ours: Capsule,
+  theirs: [Capsule],
+  limit: Int,
+) -> Bool {
+  opaque
+
+  score <= limit
+    and (every other in theirs { measure.between(ours, other) >= score })
+    and (score == limit or any other in theirs { measure.between(ours, other) == score })
 }

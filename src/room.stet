@@ -1,6 +1,9 @@
 // The room between two surveys, as claims speak of it. Nothing here runs, so it has no shortcuts:
 // it takes every pair of counted capsules, with no envelopes and no cache.
 import ./measure { Measure }
+
+part proofs/room
+
 import ./conversion { capsules_of }
 import ./counted { counted_capsules }
 import ./geometry
@@ -72,6 +75,7 @@ pub proof fn room_is_real(
 
   claim geometry.are_apart(a, b, on_ours, on_theirs, steps, gap)
 
+  measure.clearance_fits(ours, theirs)
   geometry.any_smaller_gap_is_real(a, b, on_ours, on_theirs, steps, gap)
 }
 
@@ -100,6 +104,8 @@ pub proof fn factor_is_real(
 
   claim geometry.are_apart(a, b, on_ours, on_theirs, steps, gap)
 
+  prove counted_capsules(:factor(from), proposal).has(ours)
+  measure.factor_fits(from, ours, theirs, factor)
   geometry.any_smaller_gap_is_real(a, b, on_ours, on_theirs, steps, gap)
 }
 
@@ -123,8 +129,7 @@ pub proof fn less_sure_surveys_have_no_more_room(
 
   claim unsure_room <= sure_room
 
-  capsules_only_widen(measure, sure.0, unsure.0)
-  capsules_only_widen(:clearance, sure.1, unsure.1)
+  scores_only_fall(measure, sure, unsure)
 }
 
 // Nor does it shorten a stretch.
@@ -144,16 +149,15 @@ pub proof fn less_sure_surveys_have_no_shorter_stretch(
     any outer in unsure_stretches { outer.first <= inner.first and inner.last <= outer.last }
   }
 
-  capsules_only_widen(measure, sure.0, unsure.0)
-  capsules_only_widen(:clearance, sure.1, unsure.1)
-}
-
-proof fn capsules_only_widen(measure: Measure, sure: Survey, unsure: Survey) {
-  require is_no_surer(unsure, sure)
-
-  claim counted_capsules(measure, unsure).size == counted_capsules(measure, sure).size
-  claim every i, capsule in counted_capsules(measure, sure) {
-    counted_capsules(measure, unsure)[i].chord == capsule.chord
-      and counted_capsules(measure, unsure)[i].radius >= capsule.radius
-  }
+  scores_only_fall(measure, sure, unsure)
+  stretch.stretches_only_grow(
+    measure,
+    limit,
+    sure_stretches,
+    counted_capsules(measure, sure.0),
+    capsules_of(sure.1),
+    unsure_stretches,
+    counted_capsules(measure, unsure.0),
+    capsules_of(unsure.1),
+  )
 }

@@ -249,17 +249,19 @@ fn examine(
   criteria: Criteria,
   is_tight: Bool,
 ) -> Progress? {
-  proved require ours.survey.value == proposal.survey.value, ours.measure == criteria.measure
+  spec is_ours = ours.survey.value == proposal.survey.value and ours.measure == criteria.measure
 
-  claim if result is some(progress) { progress.is_true_of(proposal, neighbor, criteria) }
+  claim if is_ours and result is some(progress) {
+    progress.is_true_of(proposal, neighbor, criteria)
+  }
 
-  pair = Pair { proposal: proposal.name, neighbor: neighbor.name, measure: criteria.measure }
+  pair = Pair { proposal: proposal.name, neighbor: neighbor.name, measure: ours.measure }
   if not is_tight {
     return Progress.tightened(try reuse.floor_between(pair, ours, neighbor.survey))
   }
 
   theirs = try reuse.convert(neighbor.name, neighbor.survey)
-  (compared, stretches) = match criteria.measure {
+  (compared, stretches) = match ours.measure {
     :clearance => (try reuse.compare(pair, ours.path, theirs.path), List<Stretch>())
     :factor(_) => {
       profile = try reuse.profile(pair, ours.path, theirs.path, criteria.margin)

@@ -1,4 +1,6 @@
 // The runs of a proposal's capsules that score below a limit with one neighbor.
+part proofs/stretch
+
 import ./measure { Measure }
 import ./profile { Profile }
 import ./units { Depth }
@@ -16,6 +18,22 @@ pub fn find_all(profile: Profile) -> List<Stretch> {
 
   var stretches = List<Stretch>()
   for i, score in profile.scores {
+    invariant every run in stretches {
+      run.is_run_in(profile.scores, compared.proposal.capsules, profile.limit, i)
+    }
+
+    invariant every k in 1..stretches.size { stretches[k - 1].last < stretches[k].first }
+    invariant every k in 0..stretches.size - 1 { stretches[k].last + 1 < i }
+    invariant if i > 0 and profile.scores[i - 1] < profile.limit {
+      stretches.size > 0 and stretches[stretches.size - 1].last + 1 == i
+    }
+
+    invariant every done in 0..i {
+      if profile.scores[done] < profile.limit {
+        any run in stretches { run.first <= done <= run.last }
+      }
+    }
+
     if score >= profile.limit { continue }
     chord = profile.comparison.proposal.capsules[i].chord
     if edit stretches.last() is some(run) and run.last + 1 == i {
@@ -25,12 +43,18 @@ pub fn find_all(profile: Profile) -> List<Stretch> {
     }
   }
 
+  proof runs_are_stretches(
+    stretches, profile.scores, compared.measure, compared.proposal.capsules,
+    compared.neighbor.capsules, profile.limit,
+  )
   stretches
 }
 
 // ## What the claims mean
 
 pub spec fn falls_short(measure: Measure, ours: Capsule, theirs: [Capsule], limit: Int) -> Bool {
+  opaque
+
   any other in theirs { measure.between(ours, other) < limit }
 }
 

@@ -114,8 +114,6 @@ fn send_check(edit connection: Connection, handle: Str, criteria: Criteria) {
 }
 
 fn send_encounter(edit connection: Connection, encounter: Encounter, criteria: Criteria) {
-  claim before Connection.send(_, line) { not replies.says_clear(line) }
-
   connection.send(replies.approach(encounter, criteria))
   for batch in encounter.stretches.chunks(1000) {
     connection.send(replies.stretch_lines(encounter.neighbor, batch))

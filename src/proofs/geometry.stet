@@ -198,3 +198,20 @@ proof fn cauchy_schwarz(u: Int, v: Int, w: Int, x: Int, y: Int, z: Int) {
   // The two sides differ by the squared length of the cross product.
   length_is_not_negative(v * z - w * y, w * x - u * z, u * y - v * x)
 }
+
+proof fn shadow_is_bounded(direction: Direction, from: Point, to: Point) {
+  claim direction.dot(to) - direction.dot(from) <= max_distance * direction.length_bound()
+
+  length = direction.length_bound()
+  term_is_bounded(direction.north, to.north - from.north, length)
+  term_is_bounded(direction.east, to.east - from.east, length)
+  term_is_bounded(direction.down, to.down - from.down, length)
+}
+
+proof fn term_is_bounded(component: Int, span: Int, length: Int) {
+  require length > 0, component * component <= length * length, 3 * span.abs() <= max_distance
+
+  claim 3 * component * span <= max_distance * length
+
+  prove -length <= component <= length
+}

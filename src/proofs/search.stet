@@ -20,6 +20,12 @@ pub proof fn uncertainty_never_helps(
   (our_depth, their_depth) = (ours[closest.ours].bottom, theirs[closest.theirs].bottom)
   uncertainty.radius_never_shrinks(our_less, our_more, our_depth, our_depth)
   uncertainty.radius_never_shrinks(their_less, their_more, their_depth, their_depth)
+  measure.wider_is_no_better(
+    WellPath(ours, our_less).capsules[closest.ours],
+    WellPath(theirs, their_less).capsules[closest.theirs],
+    WellPath(ours, our_more).capsules[closest.ours],
+    WellPath(theirs, their_more).capsules[closest.theirs],
+  )
   prove measure.between(
     WellPath(ours, our_more).capsules[closest.ours],
     WellPath(theirs, their_more).capsules[closest.theirs],
