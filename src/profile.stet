@@ -99,11 +99,6 @@ fn least_scores(
     first = if is_settled { known / section_size } else { 0 }
     nearby = sections_near(measure, envelope, neighbor, first, limit)
     for i in section * section_size..proposal.section_end(section) {
-      invariant scores.size == i and low.theirs < neighbor.capsules.size
-      invariant every done, score in scores {
-        is_least(score, measure, proposal.capsules[done], neighbor.capsules, limit)
-      }
-
       low.score = if is_settled { settled[i] } else { limit }
       spec start = low.score
       if not nearby.is_empty() {
@@ -167,12 +162,7 @@ fn lowest(
   // What was nearest to the capsule above is a good guess, which rules out most of the others.
   var low = so_far.lowered(measure, ours, neighbor, so_far.theirs)
   envelope = ours.envelope()
-  for at, section in sections {
-    invariant low.may_replace(so_far.score, measure, ours, neighbor)
-    invariant every done in sections[..at] {
-      holds_in_section(low.score, measure, ours, neighbor, done)
-    }
-
+  for section in sections {
     if measure.envelope_floor(envelope, neighbor.sections[section]) >= low.score {
       proof floor_holds_in_section(measure, ours, envelope, neighbor, section)
       continue

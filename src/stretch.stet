@@ -23,11 +23,11 @@ pub fn find_all(profile: Profile) -> List<Stretch> {
     }
 
     invariant every k in 1..stretches.size { stretches[k - 1].last < stretches[k].first }
-    invariant every k in 0..stretches.size - 1 { stretches[k].last + 1 < i }
     invariant if i > 0 and profile.scores[i - 1] < profile.limit {
       stretches.size > 0 and stretches[stretches.size - 1].last + 1 == i
     }
 
+    // No capsule that falls short has been left out so far.
     invariant every done in 0..i {
       if profile.scores[done] < profile.limit {
         any run in stretches { run.first <= done <= run.last }

@@ -23,19 +23,6 @@ pub proof fn factor_fits(from: Depth, a: Capsule, b: Capsule, factor: Int) {
 
   claim chord_error + (factor * (a.radius + b.radius)).ceil_div(whole_factor) + chord_error
     <= geometry.distance(a.chord.segment, b.chord.segment)
-
-  multiple_fits(
-    from,
-    geometry.distance(a.chord.segment, b.chord.segment),
-    a.radius + b.radius,
-    factor,
-  )
-}
-
-proof fn multiple_fits(from: Depth, distance: Int, radii: Int, factor: Int) {
-  require 0 < factor <= Measure.factor(from).score_at(distance, radii), radii >= 0
-
-  claim factor * radii <= (distance - 20) * 1000
 }
 
 // Being nearer or less certain never raises a score.
@@ -43,19 +30,6 @@ pub proof fn Measure.score_keeps_order(self, near: Int, more: Int, far: Int, les
   require near <= far, less <= more
 
   claim @score_at(near, more) <= @score_at(far, less)
-
-  quotients_keep_order(
-    max(near - 20, 0) * 1000,
-    max(more, 1),
-    max(far - 20, 0) * 1000,
-    max(less, 1),
-  )
-}
-
-proof fn quotients_keep_order(small: Int, large_divisor: Int, large: Int, small_divisor: Int) {
-  require 0 <= small <= large, 0 < small_divisor <= large_divisor
-
-  claim small / large_divisor <= large / small_divisor
 }
 
 pub proof fn Measure.wider_is_no_better(

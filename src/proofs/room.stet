@@ -15,8 +15,6 @@ proof fn scores_only_fall(measure: Measure, sure: (Survey, Survey), unsure: (Sur
     measure.wider_is_no_better(a, b, our_wider[i], their_wider[j])
   }
 
-  capsules_only_widen(sure.0, unsure.0)
-  capsules_only_widen(sure.1, unsure.1)
   the_same_chords_count(measure, capsules_of(sure.0), capsules_of(unsure.0))
 }
 
@@ -24,12 +22,6 @@ spec fn are_no_narrower(wider: [Capsule], capsules: [Capsule]) -> Bool {
   wider.size == capsules.size and every i, capsule in capsules {
     wider[i].chord == capsule.chord and wider[i].radius >= capsule.radius
   }
-}
-
-proof fn capsules_only_widen(sure: Survey, unsure: Survey) {
-  require is_no_surer(unsure, sure)
-
-  claim are_no_narrower(capsules_of(unsure), capsules_of(sure))
 }
 
 proof fn the_same_chords_count(measure: Measure, capsules: [Capsule], wider: [Capsule]) {

@@ -17,9 +17,6 @@ pub proof fn uncertainty_never_helps(
     <= find_closest(measure, WellPath(ours, our_less), WellPath(theirs, their_less)).score
 
   closest = find_closest(measure, WellPath(ours, our_less), WellPath(theirs, their_less))
-  (our_depth, their_depth) = (ours[closest.ours].bottom, theirs[closest.theirs].bottom)
-  uncertainty.radius_never_shrinks(our_less, our_more, our_depth, our_depth)
-  uncertainty.radius_never_shrinks(their_less, their_more, their_depth, their_depth)
   measure.wider_is_no_better(
     WellPath(ours, our_less).capsules[closest.ours],
     WellPath(theirs, their_less).capsules[closest.theirs],

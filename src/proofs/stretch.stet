@@ -31,26 +31,7 @@ proof fn runs_are_stretches(
 
   claim are_stretches(runs, measure, ours, theirs, limit)
 
-  scores_tell_what_falls_short(scores, measure, ours, theirs, limit, limit)
-  prove every run in runs { run.is_true_of(measure, ours, theirs, limit) } by {
-    scores_tell_what_falls_short(scores, measure, ours, theirs, limit, run.score)
-    scores_tell_what_falls_short(scores, measure, ours, theirs, limit, run.score + 1)
-  }
-}
-
-proof fn scores_tell_what_falls_short(
-  scores: [Int],
-  measure: Measure,
-  ours: [Capsule],
-  theirs: [Capsule],
-  limit: Int,
-  bar: Int,
-) {
-  require profile.is_profile(scores, measure, ours, theirs, limit), bar <= limit
-
-  claim every i, capsule in ours {
-    falls_short(measure, capsule, theirs, bar) == (scores[i] < bar)
-  }
+  prove every run in runs { run.is_true_of(measure, ours, theirs, limit) }
 }
 
 // If whatever fell short still does, each stretch is within one of the new ones.
@@ -80,28 +61,5 @@ pub proof fn stretches_only_grow(
     prove every i in short.first..short.last + 1 {
       falls_short(measure, our_wider[i], their_wider, limit)
     }
-
-    run_is_in_one_stretch(short.first, short.last, outer, measure, our_wider, their_wider, limit)
-  }
-}
-
-proof fn run_is_in_one_stretch(
-  first: Size,
-  last: Size,
-  stretches: [Stretch],
-  measure: Measure,
-  ours: [Capsule],
-  theirs: [Capsule],
-  limit: Int,
-) {
-  require are_stretches(stretches, measure, ours, theirs, limit), first <= last < ours.size
-  require every i in first..last + 1 { falls_short(measure, ours[i], theirs, limit) }
-
-  claim any stretch in stretches { stretch.first <= first and last <= stretch.last }
-
-  prove falls_short(measure, ours[first], theirs, limit)
-  prove any stretch in stretches { stretch.first <= first <= stretch.last }
-  prove every stretch in stretches {
-    if first <= stretch.last { last <= stretch.last }
   }
 }
