@@ -29,6 +29,9 @@ pub fn Counted.new(measure: Measure, whole: Conversion) -> Counted {
 
 pub spec fn counted_capsules(measure: Measure, survey: Survey) -> [Capsule] {
   claim if measure is :clearance { result == capsules_of(survey) }
+  claim if measure is :factor(from) {
+    every capsule in capsules_of(survey) { result.has(capsule) == (capsule.chord.bottom > from) }
+  }
 
   capsules_of(survey).filter(capsule => measure.counts(capsule.chord))
 }

@@ -1,10 +1,10 @@
 // A lower bound on a score, together with the surveys that it's about, so that a recheck can
 // build on it. A check has many more floors than comparisons, so a floor doesn't keep the paths.
-import ./search { Settled }
 import ./conversion { Conversion, capsules_of }
 import ./counted { Counted, counted_capsules }
 import ./measure { Measure }
 import ./room { has_room }
+import ./search { Settled }
 import ./survey { Survey }
 
 pub type Floor {

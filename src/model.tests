@@ -1,8 +1,8 @@
 // Runs generated requests on the real server and on a plain list of wells, and compares the two.
 import server/scenarios { kill, power_loss, start, write_bytes }
-import ./measure { Measure }
 import ./geometry
 import ./main
+import ./measure { Measure }
 import ./samples { Leg, Revision, Sketch, convert }
 import ./state { Kind }
 import ./survey { Row, Survey }

@@ -6,7 +6,6 @@
 import cores
 import lru { Lru }
 import server/config
-import ./search { is_closest }
 import ./comparison { Comparison }
 import ./conversion { Conversion }
 import ./counted { Counted }
@@ -14,6 +13,7 @@ import ./floor { Floor }
 import ./measure { Measure }
 import ./profile { Profile }
 import ./room { has_room }
+import ./search { is_closest }
 import ./survey { Survey }
 import ./well_path { WellPath }
 

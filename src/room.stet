@@ -1,12 +1,12 @@
 // The room between two surveys, as claims speak of it. Nothing here runs, so it has no shortcuts:
 // it takes every pair of counted capsules, with no envelopes and no cache.
-import ./measure { Measure }
+import ./conversion { capsules_of }
 
 part proofs/room
 
-import ./conversion { capsules_of }
 import ./counted { counted_capsules }
 import ./geometry
+import ./measure { Measure }
 import ./stretch { Stretch }
 import ./survey { Survey }
 import ./uncertainty

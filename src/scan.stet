@@ -2,11 +2,11 @@
 part proofs/scan
 
 import tasks
-import ./measure { Measure }
 import ./comparison { Comparison, Reused }
-import ./counted { Counted }
 import ./conversion
+import ./counted { Counted }
 import ./geometry
+import ./measure { Measure }
 import ./reuse { Pair }
 import ./room { has_room, has_stretches, is_least_score }
 import ./state { Well }
@@ -76,6 +76,7 @@ pub fn run<E>(
   findings
 }
 
+// `envelope` is around the counted part of the proposal, or more of it.
 fn floors(
   measure: Measure,
   proposal: Well,
