@@ -1,7 +1,7 @@
 # Notes
 
 ## Open questions
-- **What should `reused` say of a neighbor that an EXTEND brings within the watch?** The ticket has `upper` after any EXTEND. But a neighbor that was ruled out by distance had no comparison to keep, so it says `nothing`, as in CHECK.
+- **Should an EXTEND pass over a saved row that's listed twice, or out of order?** The ticket passes over each row that the well has, but rule 4 refuses depths that don't strictly increase. Rule 4 is kept, so `400 0 0 / 200 0 0` and `400 0 0 / 400 0 0` get `depth_not_increasing row=2`, even if the well has those rows.
 
 ## Rules that must always hold
 1. My proposal is called clear only when every neighbor has been checked, or safely ruled out by distance.
@@ -13,6 +13,9 @@
 7. Once I have a handle, that well isn't lost, whatever happens to the server.
 8. SEPARATION tells me clear only if no counted part of my well has a factor below the limit with any neighbor. Every such part lies in a stretch, unless that neighbor is unchecked.
 9. A factor is never more than the true one, and greater uncertainty never raises it or shortens a stretch.
+10. My well ends up the same whether I EXTEND it by only its new rows, those with their tie-in, or its whole survey.
+11. Once an EXTEND has been accepted, sending it again changes nothing.
+12. An EXTEND never changes or removes a saved row.
 
 ## Other rules
 - No neighbor can be excused. A sidetrack always conflicts with its parent in a CHECK, so it's judged by SEPARATION, with a `from` below where the two part. To keep two plans apart, upload one as drilled.
@@ -23,7 +26,8 @@
 - A well leaves its wellhead straight down, unless its survey has a row at depth 0. It ends at its last row, and nothing is projected ahead of that.
 - A survey is refused if it has no row below depth 0, or turns by more than 179 degrees between two rows.
 - If a survey has several faults, a row that can't be read is named before one that's out of order.
-- An EXTEND with no rows gets `OK`, and changes nothing.
+- An EXTEND with no new rows, or none at all, saves nothing, so it gets `OK` even if the disk is full.
+- An EXTEND is compared with the rows that are saved now. If a REPLACE has cut the well back, an earlier EXTEND that's sent again adds its rows again. `0 0 0` is only passed over if it was uploaded as a row.
 - A number may have an exponent, as in `1e3`.
 - A name is unique, and is up to 64 printable ASCII characters. So an ADD that's sent twice gets `name_taken`, and LIST has its handle.
 - A wellhead is within 100,000 km of the origin on each axis. `radius` and `growth` are from 0 to 1,000 m. A margin is at least 0, and a range is from the margin to 100 km.
@@ -31,6 +35,7 @@
 - Each neighbor has one approach, its closest. Equal clearances are sent in order of name.
 - A chord that `from` falls within counts whole, so a stretch or a FACTOR line's `depth` may be up to 5 m above `from`.
 - Earlier work is kept only in memory, and the least recently used is dropped. That affects speed and `reused`, and no clearance or factor. A REPLACE that corrects a row keeps less of it than an extension does.
+- The rows that an EXTEND repeats don't affect what a recheck reuses. A neighbor that was ruled out by distance had no comparison to keep, so it says `reused=nothing` when an EXTEND brings it within the range or the watch.
 - CHECK and SEPARATION share the caches' memory, but neither builds on the other's comparisons. SEPARATION keeps its work for each `limit` and `from`, whatever the `watch`.
 - A SEPARATION that's repeated, or follows an EXTEND, takes a fraction of the first one's time. Among 10,000 wells, a watch of 5 takes about as long as a CHECK that reports as many neighbors.
 - The server closes a connection after an unknown command or a blank line between requests, a line that's too long, five idle minutes, or a request that takes over a minute to arrive. A shutdown cuts off a check that's still running after about 3 s.
