@@ -23,6 +23,8 @@ pub fn extend_well(handle: Str, rows: [Row]) {
   loop {
     earlier = database.state().well(handle)
     longer = earlier.survey.extended(rows) catch flaw { fail Refusal.flawed(flaw) }
+    if longer.rows.size == earlier.survey.rows.size { return }
+
     converted =
       convert(Upload { name: earlier.name, kind: earlier.kind, survey: Frozen.of(longer) })
     was_saved = change((state, _) => {

@@ -268,11 +268,11 @@ test "a check needs a known well, and a range that covers its margin" {
 
 // ## Extensions
 
-test "an extension has to go deeper, so sending one twice does no harm" {
+test "an extension's new rows have to go deeper, and sending one twice does no harm" {
   with_server(() => {
     a = add("a drilled 0 0 0 0 0", "50 0 0\n100 0 0")
     expect send("EXTEND {a}\n130 1 0\nEND") == "OK"
-    expect send("EXTEND {a}\n130 1 0\nEND") == "ERR depth_not_increasing row=1"
+    expect send("EXTEND {a}\n130 1 0\nEND") == "OK"
     expect send("EXTEND {a}\n160 1 0\n150 1 0\nEND") == "ERR depth_not_increasing row=2"
     expect send("EXTEND {a}\n160 179 180\nEND") == "ERR direction_reverses row=1"
     expect send("EXTEND b\n160 1 0\nEND") == "ERR unknown_handle"
@@ -609,6 +609,131 @@ test "SEPARATIONs with different numbers that race with an extension each see al
       expect stretches.any(stretch => replies[i].contains(stretch))
       expect separation(plan, numbers[i]).contains(stretches[1])
     }
+  })
+}
+
+// ## Repeated rows
+
+// The rows are parted by slashes.
+fn extend(handle: Str, rows: Str, on: Str = "planner") -> Text {
+  send("EXTEND {handle}\n{rows.replace(" / ", "\n")}\nEND", on)
+}
+
+test "a tie-in is passed over, and an extension that's sent twice changes nothing" {
+  with_server(() => {
+    _ = add("old drilled 4 1000 0 0.3 2", "1000 0 0")
+    plan = add("plan planned 0 0 0 0.3 2", "0 0 0\n1000 90 90")
+    request = "CHECK {plan} 5 500"
+    expect send(request).contains("VERDICT clear")
+    for reused in ["upper", "all"] {
+      expect extend(plan, "1e3 90.000 90 / 2000 90 90") == "OK"
+      expect send(request) == """
+        CHECKING plan depth=2000.000 neighbors=1
+        APPROACH old conflict clearance=-0.630 distance=4.000 depth=1363.380 neighbor_depth=636.620 reused={reused}
+        VERDICT conflict conflict=1 near=0 distant=0 unchecked=0
+        """
+    }
+  })
+}
+
+test "a neighbor's whole survey extends it, and an older one doesn't cut it back" {
+  with_server(() => {
+    _ = add("old drilled 4 1000 0 0.3 2", "1000 0 0")
+    plan = add("plan planned 0 0 0 0.3 2", "0 0 0\n1000 90 90\n2000 90 90")
+    rig = add("rig drilled -6 1300 0 0.3 2", "200 0 0\n400 0 0\n620 0 0")
+    request = "SEPARATION {plan} 1.5 5 1500"
+    first = send(request)
+    expect first.contains("FACTOR rig near factor=3.413 ") and first.contains("VERDICT clear")
+
+    conflict = """
+      CHECKING plan depth=2000.000 neighbors=2 from=1500.000
+      FACTOR rig conflict factor=1.147 distance=6.000 depth=1663.380 neighbor_depth=636.620 reused=upper
+      STRETCH rig top=1655.000 bottom=1670.000 factor=1.147
+      VERDICT conflict conflict=1 near=0 distant=1 unchecked=0 from=1500.000
+      """
+    expect extend(rig, "200 0 0 / 400 0 0 / 620 0 0 / 650 0 0 / 680 0 0") == "OK"
+    expect send(request) == conflict
+
+    power_loss()
+    scenarios.close("planner")
+    start([])
+    expect send(request) == conflict.replace("upper", "nothing")
+
+    expect extend(rig, "200 0 0 / 400 0 0") == "OK"
+    expect send("LIST").ends_with(" rig drilled 680.000")
+    expect send(request) == conflict.replace("upper", "all")
+  })
+}
+
+test "the saved rows that an extension leaves out stay" {
+  with_server(() => {
+    // The second well bends, so that its path would show a lost row.
+    rows = each(
+      "200 0 0\n400 0 0\n620 0 0\n650 0 0\n680 0 0",
+      "200 5 0\n400 0 0\n620 5 90\n650 5 180\n680 0 0",
+    )
+    whole = add("whole planned -6 1300 0 0.3 2", "{rows}\n710 0 0")
+    rig = add("rig drilled -6 1300 0 0.3 2", rows)
+    expect extend(rig, "400 0 0 / 680 0 0 / 710 0 0") == "OK"
+    expect send("LIST").ends_with(" rig drilled 710.000")
+    expect send("PATH {rig}") == send("PATH {whole}")
+  })
+}
+
+test "a correction, or a saved row out of order, is refused with its place in the request" {
+  with_server(() => {
+    rig = add("rig drilled -6 1300 0 0.3 2", "200 0 0\n400 0 0\n620 0 0\n650 0 0\n680 0 0\n710 0 0")
+    path = send("PATH {rig}")
+    for (rows, reason) in [
+      // The well doesn't have these rows.
+      ("710 0.001 0 / 740 0 0", "depth_not_increasing row=1"),
+      ("710 0 360 / 740 0 0", "depth_not_increasing row=1"),
+      ("700 0 0 / 740 0 0", "depth_not_increasing row=1"),
+      ("0 0 0 / 200 0 0", "depth_not_increasing row=1"),
+      ("200 0 0 / 400 0 0 / 620 1 0 / 710 0 0 / 740 0 0", "depth_not_increasing row=3"),
+      ("200 0 0 / 500 0 0 / 400 0 0", "depth_not_increasing row=2"),
+
+      // It has these, but the request's depths don't strictly increase.
+      ("400 0 0 / 200 0 0", "depth_not_increasing row=2"),
+      ("400 0 0 / 400 0 0", "depth_not_increasing row=2"),
+      ("710 0 0 / 710 0 0 / 740 0 0", "depth_not_increasing row=2"),
+      ("740 0 0 / 710 0 0", "depth_not_increasing row=2"),
+
+      // The rows that were passed over are counted.
+      ("680 0 0 / 710 0 0 / 740 0 0 / 740 0 0", "depth_not_increasing row=4"),
+      ("200 0 0 / 710 0 0 / 740 180 0", "direction_reverses row=3"),
+      ("710 0 0 / 740 0", "bad_row row=2 field=columns"),
+    ] {
+      expect extend(rig, rows) == "ERR {reason}"
+      expect send("LIST").ends_with(" rig drilled 710.000")
+    }
+
+    expect send("PATH {rig}") == path
+  })
+}
+
+test "a repeated row counts once toward the limit" {
+  with_server(() => {
+    rows = List.filled_by(10_001, i => "{i + 1} 0 0")
+    long = add("long planned 0 0 0 0 0", rows[..9999].join("\n"))
+    too_many = "ERR too_many_rows limit=10000"
+    for (first, last, reply, depth) in [
+      (1, 10_001, too_many, 9999),
+      (1, 10_000, "OK", 10_000),
+      (10_000, 10_000, "OK", 10_000),
+      (10_000, 10_001, too_many, 10_000),
+    ] {
+      expect extend(long, rows[first - 1..last].join("\n")) == reply
+      expect send("LIST") == "OK 1\n{long} long planned {depth}.000"
+    }
+  })
+}
+
+// Only a request's first 10,001 rows are read, so an OK here would have lost the last one.
+test "repeats can't hide a new row beyond those that are read" {
+  with_server(() => {
+    a = add("a drilled 0 0 0 0 0", "1 0 0")
+    expect extend(a, "{"1 0 0 / ".repeat(10_001)}2 0 0") == "ERR depth_not_increasing row=2"
   })
 }
 

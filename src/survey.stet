@@ -54,27 +54,41 @@ pub fn Survey.new(wellhead: Wellhead, uncertainty: Uncertainty, rows: [Row]) -> 
   Survey { wellhead, uncertainty, rows }
 }
 
-// A flaw's row is counted among the new rows, since those are all that the client sent.
-pub fn Survey.extended(self, more: [Row]) -> Survey fails Flaw {
+// Passes over the rows that this survey already has, and adds the rest. A flaw's row is counted
+// among those that were sent.
+pub fn Survey.extended(self, sent: [Row]) -> Survey fails Flaw {
   claim if succeeds {
-    result.rows == @rows + more
+    result.rows == @rows + sent.filter(row => not @rows.has(row))
       and result.wellhead == @wellhead
       and result.uncertainty == @uncertainty
   }
 
-  claim every i in 0..more.size {
-    if is_first_out_of_order(@rows + more, @rows.size + i) {
-      fails :depth_order(row) and row == i + 1
-    }
+  claim every i in 0..sent.size {
+    if @is_first_misplaced(sent, i) { fails :depth_order(row) and row == i + 1 }
   }
 
-  Survey(@wellhead, @uncertainty, @rows + more) catch flaw {
+  repeated = @count_repeated(sent)
+  if repeated == sent.size { return self }
+
+  // A saved row among the rest was sent out of order, so it's refused like any other.
+  Survey(@wellhead, @uncertainty, @rows + sent[repeated..]) catch flaw {
+    left_out = @rows.size - repeated
     match flaw {
-      :depth_order(row) => fail Flaw.depth_order(row - @rows.size)
-      :reversal(row) => fail Flaw.reversal(row - @rows.size)
+      :depth_order(row) => fail Flaw.depth_order(row - left_out)
+      :reversal(row) => fail Flaw.reversal(row - left_out)
       :no_depth | :too_many_rows => fail flaw
     }
   }
+}
+
+// How many rows at the start of `sent` are this survey's own, in its order.
+fn Survey.count_repeated(self, sent: [Row]) -> Size {
+  var count = 0
+  for row in @rows {
+    if sent.get(count) == row { count += 1 }
+  }
+
+  count
 }
 
 // Whether this is `upper`, with none or more rows added.
@@ -90,6 +104,17 @@ spec fn is_first_out_of_order(rows: [Row], at: Int) -> Bool {
   1 <= at < rows.size
     and rows[at].depth <= rows[at - 1].depth
     and every i in 1..at { rows[i - 1].depth < rows[i].depth }
+}
+
+// Each row that's sent has to be deeper than the one before it, and a new one has to be deeper than
+// the survey's end.
+spec fn Survey.is_misplaced(self, sent: [Row], at: Int) -> Bool {
+  (1 <= at < sent.size and sent[at].depth <= sent[at - 1].depth)
+    or (0 <= at < sent.size and not @rows.has(sent[at]) and sent[at].depth <= @total_depth())
+}
+
+spec fn Survey.is_first_misplaced(self, sent: [Row], at: Int) -> Bool {
+  @is_misplaced(sent, at) and every i in 0..at { not @is_misplaced(sent, i) }
 }
 
 fn find_reversal(rows: [Row]) -> Size? {
