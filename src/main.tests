@@ -737,6 +737,40 @@ test "repeats can't hide a new row beyond those that are read" {
   })
 }
 
+test "when planners send the same file at once, or files that overlap, each gets OK" {
+  with_server(() => {
+    saved = "200 0 0\n400 0 0\n620 0 0\n650 0 0\n680 0 0\n710 0 0"
+    rig = add("rig drilled -6 1300 0 0.3 2", saved)
+    (files, new_rows) = each(
+      ("710 0 0 / 740 0 0\n710 0 0 / 740 0 0", "740 0 0"),
+      ("710 0 0 / 721 1 0\n200 0 0 / 721 1 0 / 740 0 0\n400 0 0", "721 1 0\n740 0 0"),
+    )
+    sent = files.lines()
+    replies = simulate(only: [], () => {
+      tasks.map_index(sent.size, i => extend(rig, sent[i], on: "client-{i}"))
+    })
+
+    expect replies.all(reply => reply == "OK")
+    expect send("LIST") == "OK 1\n{rig} rig drilled 740.000"
+    whole = add("whole planned -6 1300 0 0.3 2", "{saved}\n{new_rows}")
+    expect send("PATH {rig}") == send("PATH {whole}")
+  })
+}
+
+test "when planners send files that disagree at once, one is saved and the other refused" {
+  with_server(() => {
+    rig = add("rig drilled 0 0 0 0 0", "10 0 0")
+    replies = simulate(only: [], () => {
+      tasks.map_index(2, i => extend(rig, "10 0 0 / 20 {i} 0", on: "client-{i}"))
+    })
+
+    winner = if replies[0] == "OK" { 0 } else { 1 }
+    expect replies[winner] == "OK" and replies[1 - winner] == "ERR depth_not_increasing row=2"
+    whole = add("whole planned 0 0 0 0 0", "10 0 0\n20 {winner} 0")
+    expect send("PATH {rig}") == send("PATH {whole}")
+  })
+}
+
 // ## Failures
 
 type Change = add | extend | replace | remove
@@ -812,6 +846,27 @@ test "a full disk refuses every change, and checks go on" {
 
     set_disk_fault(:ok)
     expect becomes_true(1m, () => send("EXTEND {rig}\n15 0 0\nEND") == "OK")
+  })
+}
+
+test "an extension with nothing new doesn't need the disk" {
+  with_server(() => {
+    rig = add("rig drilled 0 0 0 0 0", "10 0 0")
+    set_disk_fault(:full)
+    for _ in 0..2 { expect extend(rig, "10 0 0 / 15 0 0") == "ERR not_saved" }
+    expect extend(rig, "10 0 0") == "OK"
+    expect send("EXTEND {rig}\nEND") == "OK"
+  })
+}
+
+test "whatever fails, an extension can be sent again, and it's kept once that gets OK" {
+  with_server(() => {
+    rig = add("rig drilled 0 0 0 0 0", "10 0 0")
+    _ = simulate(() => extend(rig, "10 0 0 / 15 0 0"))
+    expect extend(rig, "10 0 0 / 15 0 0", on: "later") == "OK"
+    power_loss()
+    start([])
+    expect send("LIST", on: "last") == "OK 1\n{rig} rig drilled 15.000"
   })
 }
 

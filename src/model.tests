@@ -164,13 +164,24 @@ type Factor = Int where 1000 <= it <= 20_000
 
 type Action =
   | add(Name, Kind, Sketch)
-  | extend(which: u8, Leg)
+  | extend(which: u8, Leg, repeats: u16)
+  | resend(which: u8, repeats: u16)
   | replace(which: u8, Name, Kind, Revision)
   | remove(which: u8)
   | check(which: u8, margin: u16, beyond: u16)
   | separation(which: u8, Factor, Factor, half_meters: u8)
   | kill
   | power_loss
+
+// Each bit picks one of a sketch's rows.
+fn picked_rows(survey: Survey, bits: Int) -> List<Row> {
+  var rows = List<Row>()
+  for i, row in survey.rows {
+    if ((bits >> i) & 1) == 1 { rows.push(row) }
+  }
+
+  rows
+}
 
 fn take_action(edit wells: List<ModelWell>, action: Action) {
   match action {
@@ -183,13 +194,19 @@ fn take_action(edit wells: List<ModelWell>, action: Action) {
         wells.push(ModelWell { handle, name: name.name, kind, sketch })
       }
     }
-    :extend(which, leg) => if not wells.is_empty() {
+    :extend(which, leg, repeats) => if not wells.is_empty() {
       edit well = wells[which % wells.size]
       if well.sketch.legs.size == 12 { return }  // A sketch can't hold any more.
       longer = well.sketch.revised(:extend(leg))
       more = longer.survey().rows[well.sketch.survey().rows.size..]
-      expect send("EXTEND {well.handle}\n{rows_text(more)}") == "OK"
+      sent = picked_rows(well.sketch.survey(), repeats) + more
+      expect send("EXTEND {well.handle}\n{rows_text(sent)}") == "OK"
       well.sketch = longer
+    }
+    :resend(which, repeats) => if not wells.is_empty() {
+      well = wells[which % wells.size]
+      sent = picked_rows(well.sketch.survey(), repeats)
+      expect send("EXTEND {well.handle}\n{rows_text(sent)}") == "OK"
     }
     :replace(which, name, kind, revision) => if not wells.is_empty() {
       at = which % wells.size

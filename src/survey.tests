@@ -31,3 +31,32 @@ test "a turn is refused just if it's over 179 degrees, whichever way the well po
     }
   }
 }
+
+// The ticket's words, a row at a time, with the rule that a request's depths strictly increase.
+fn plain_extension(saved: [Row], sent: [Row]) -> List<Row> {
+  var rows = copy saved
+  for i, row in sent {
+    if i > 0 and row.depth <= sent[i - 1].depth { fail Flaw.depth_order(i + 1) }
+    if saved.has(row) { continue }
+    if row.depth <= saved[saved.size - 1].depth { fail Flaw.depth_order(i + 1) }
+    rows.push(row)
+  }
+
+  rows
+}
+
+test "every short extension agrees with a plain one" {
+  saved = samples.survey_at(0, 0, [(1, 0, 0), (3, 0, 0), (4, 0, 0)])
+  choices = List.filled_by(14, i => Row { depth: i / 2 * 1000, inclination: 0, azimuth: i % 2 })
+  for size in 0..=4 {
+    for number in 0..choices.size.pow(size) {
+      sent = List.filled_by(size, i => choices[number / choices.size.pow(i) % choices.size])
+      expected = plain_extension(saved.rows, sent) catch expected_flaw {
+        expect saved.extended(sent) fails Flaw(flaw) and flaw == expected_flaw
+        continue
+      }
+
+      expect saved.extended(sent).rows == expected
+    }
+  }
+}
