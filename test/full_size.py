@@ -93,6 +93,26 @@ def longest_surveys():
         assert client.ask(f"REMOVE {handle}") == "OK"
 
 
+def whole_surveys():
+    """Each EXTEND lists the whole well again, up to the limit and beyond it."""
+    client = Client()
+    rows = [f"{i} 60 90" for i in range(2 * MAX_ROWS)]
+    plan = client.add("plan planned 0 0 0 0 1", rows[:MAX_ROWS])
+    rig = client.add("rig drilled 0 100 0 0 1", rows[:MAX_ROWS // 2])
+    client.check(plan, 5, 100)
+    for count, reply, reused in [
+        (2 * MAX_ROWS, f"ERR too_many_rows limit={MAX_ROWS}", "all"),
+        (MAX_ROWS - 1, "OK", "upper"),
+        (MAX_ROWS, "OK", "upper"),
+        (MAX_ROWS, "OK", "all"),
+        (MAX_ROWS + 1, f"ERR too_many_rows limit={MAX_ROWS}", "all"),
+    ]:
+        assert client.ask(f"EXTEND {rig}", *rows[:count], "END") == reply, count
+        [approach], _ = client.check(plan, 5, 100)
+        assert approach["reused"] == reused, (count, approach)
+    assert client.listing("LIST")[1] == f"{rig} rig drilled 9999.000"
+
+
 def timed(request, handle, verdict):
     started = time.monotonic()
     assert request(handle)[1].startswith(f"VERDICT {verdict}")
@@ -191,6 +211,8 @@ def each_kind_of_request(spare, other):
     assert client.ask(f"REMOVE {spare}") == "OK"
     handle = client.add("coil planned 0 0 0 0 0", coil[:-1])
     assert client.ask(f"EXTEND {handle}", coil[-1], "END") == "OK"
+    assert client.ask(f"REPLACE {handle} coil planned 0 0 0 0 0", *coil[:-1], "END") == "OK"
+    assert client.ask(f"EXTEND {handle}", *coil, "END") == "OK"
     assert client.ask(f"REPLACE {handle} {spare} planned 1 0 0 0 0", *coil, "END") == "OK"
     assert len(client.listing(f"PATH {handle}")) > 90_000
 
@@ -240,6 +262,7 @@ def new_server(**settings):
 def main():
     for scene, settings in [
         (longest_surveys, {}),
+        (whole_surveys, {}),
         (rechecks, {}),
         (full_field, {}),
         (watch_among_many, {}),
