@@ -4,7 +4,7 @@ import server/saved_state { Tx }
 import ./protocol { Upload }
 import ./refusal { Refusal }
 import ./reuse
-import ./state { database, Converted, State }
+import ./state { database, Converted, State, Well }
 import ./survey { Row }
 
 // Returns the new well's handle.
@@ -27,14 +27,26 @@ pub fn extend_well(handle: Str, rows: [Row]) {
 
     converted =
       convert(Upload { name: earlier.name, kind: earlier.kind, survey: Frozen.of(longer) })
-    was_saved = change((state, _) => {
-      if state.well(handle) != earlier { return false }
-      state.replace(handle, converted)
-      true
-    })
-
+    extension = Extension { earlier, converted }
+    was_saved = change((state, _) => extension.apply(edit state, handle))
     if was_saved { return }
   }
+}
+
+// A well, and the longer one that may take its place.
+type Extension { earlier: Well, converted: Converted }
+  claim @earlier.survey.rows.is_prefix_of(@converted.well.survey.rows)
+
+// Returns false if the well has changed since it was read.
+fn Extension.apply(self, edit state: State, handle: Str) -> Bool fails Refusal {
+  // No saved row is changed or removed, whatever other writers have done meanwhile.
+  claim if (old state).well(handle) returns was {
+    state.well(handle) returns now and was.survey.rows.is_prefix_of(now.survey.rows)
+  }
+
+  if state.well(handle) != @earlier { return false }
+  state.replace(handle, @converted)
+  true
 }
 
 pub fn replace_well(handle: Str, upload: Upload) {

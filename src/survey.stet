@@ -1,4 +1,6 @@
 // A survey: where a well starts, and its direction at each measured depth.
+part proofs/survey
+
 import bytes { Bytes }
 import vectors { Vec3, vec3 }
 import ./uncertainty { Uncertainty }
@@ -63,12 +65,30 @@ pub fn Survey.extended(self, sent: [Row]) -> Survey fails Flaw {
       and result.uncertainty == @uncertainty
   }
 
+  // No saved row is changed or removed, and none that was sent is lost.
+  claim if succeeds {
+    result.continues(self) and every row in sent { result.rows.has(row) }
+  }
+
+  // Misplaced rows are refused with the first of them, and no others are.
   claim every i in 0..sent.size {
     if @is_first_misplaced(sent, i) { fails :depth_order(row) and row == i + 1 }
   }
 
+  claim if fails :depth_order(row) { @is_first_misplaced(sent, row - 1) }
+
+  // A repeated row counts once toward the limit.
+  claim if fails :too_many_rows {
+    @rows.size + sent.count(row => not @rows.has(row)) > max_rows
+  }
+
+  // Repeats can't pad a request, so one that was cut short as it was read is never accepted.
+  claim if succeeds { depths_increase(sent) and sent.size <= max_rows }
+
   repeated = @count_repeated(sent)
   if repeated == sent.size { return self }
+  proof rest_is_new(self, sent, repeated)
+  proof same_row_offends(self, sent, repeated)
 
   // A saved row among the rest was sent out of order, so it's refused like any other.
   Survey(@wellhead, @uncertainty, @rows + sent[repeated..]) catch flaw {
@@ -83,12 +103,42 @@ pub fn Survey.extended(self, sent: [Row]) -> Survey fails Flaw {
 
 // How many rows at the start of `sent` are this survey's own, in its order.
 fn Survey.count_repeated(self, sent: [Row]) -> Size {
+  claim result <= sent.size and result <= @rows.size
+  claim is_longest_repeat(@rows, sent, result)
+
   var count = 0
-  for row in @rows {
+  for at, row in @rows {
+    invariant count <= at and is_longest_repeat(@rows[..at], sent, count)
+
     if sent.get(count) == row { count += 1 }
   }
 
   count
+}
+
+// A well ends up the same whether its new rows come alone, with a tie-in, or with all the others.
+pub proof fn repeats_make_no_difference(
+  survey: Survey,
+  repeats: [Row],
+  deeper: [Row],
+  sent: [Row],
+) {
+  require sent == repeats + deeper
+  require depths_increase(repeats), every row in repeats { survey.rows.has(row) }
+  require every row in deeper { not survey.rows.has(row) }
+
+  claim if survey.extended(deeper) returns alone {
+    survey.extended(sent) returns together and together == alone
+  }
+
+  claim if survey.extended(deeper) fails { survey.extended(sent) fails }
+}
+
+// An extension that was accepted is accepted again, and changes nothing, even after later ones.
+pub proof fn resending_changes_nothing(survey: Survey, sent: [Row], later: Survey) {
+  claim if survey.extended(sent) returns longer and later.continues(longer) {
+    later.extended(sent) returns again and again == later
+  }
 }
 
 // Whether this is `upper`, with none or more rows added.
@@ -104,6 +154,10 @@ spec fn is_first_out_of_order(rows: [Row], at: Int) -> Bool {
   1 <= at < rows.size
     and rows[at].depth <= rows[at - 1].depth
     and every i in 1..at { rows[i - 1].depth < rows[i].depth }
+}
+
+spec fn depths_increase(rows: [Row]) -> Bool {
+  every i in 1..rows.size { rows[i - 1].depth < rows[i].depth }
 }
 
 // Each row that's sent has to be deeper than the one before it, and a new one has to be deeper than

@@ -60,6 +60,7 @@ fn read_rows(edit connection: Connection) -> List<Text> {
     if line.trim() == "END" { return rows }
 
     // One row over the limit is enough to have the survey refused, so the rest needn't be kept.
+    // That's so for an EXTEND too, since it can't list a saved row twice.
     if rows.size <= survey.max_rows { rows.push(line) }
   }
 }
