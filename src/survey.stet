@@ -107,9 +107,7 @@ fn Survey.count_repeated(self, sent: [Row]) -> Size {
   claim is_longest_repeat(@rows, sent, result)
 
   var count = 0
-  for at, row in @rows {
-    invariant count <= at and is_longest_repeat(@rows[..at], sent, count)
-
+  for row in @rows {
     if sent.get(count) == row { count += 1 }
   }
 

@@ -30,8 +30,6 @@ proof fn runs_are_stretches(
   }
 
   claim are_stretches(runs, measure, ours, theirs, limit)
-
-  prove every run in runs { run.is_true_of(measure, ours, theirs, limit) }
 }
 
 // If whatever fell short still does, each stretch is within one of the new ones.

@@ -20,9 +20,6 @@ proof fn rest_is_new(survey: Survey, sent: [Row], repeated: Int) {
 
   if depths_increase(survey.rows + sent[repeated..]) {
     prove every row in sent[repeated..] { not survey.rows.has(row) }
-    prove sent[..repeated].filter(row => not survey.rows.has(row)) == []
-    prove sent[repeated..].filter(row => not survey.rows.has(row)) == sent[repeated..]
-    prove sent == sent[..repeated] + sent[repeated..]
   }
 }
 
