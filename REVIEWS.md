@@ -41,3 +41,40 @@ Each of these follows from README.md or NOTES.md, but could hurt a user.
 3. **A whole survey that starts with `0 0 0` is refused** with `depth_not_increasing row=1`, if the well was uploaded without that row. The path would be the same, and the ticket's aim was to stop trimming by hand.
 4. **Reuse drops to nothing once one check outgrows the cache.** On a platform of 150 wells of 9,989 rows, a repeated CHECK took 0.035 s against 0.6 s. With 300, every repeat said `reused=nothing` for every neighbor, and took 0.9 to 1 s against 1.4 s. A repeated SEPARATION took 1.4 s against 1.6 s, where NOTES.md promises a fraction.
 5. **Two plans on the same line are both `clear`,** since a planned well is nobody's neighbor. The reply doesn't hint at the other plan.
+
+## 2027-01-08, second review, at c1d724b
+One bug, on a failing disk. The code is the same as in the review above, so its two bugs and five questions are still open.
+
+**Tried,** on the built server, where that review didn't look:
+- Syncs and truncations that fail, with further requests during the failure, and then a restart.
+- Ten hand-overs by `STET_TAKE_OVER`, and five kills while the log was being rewritten, with eight clients at work. None of their confirmed changes was lost.
+- 300 wells saved by the first release (9ef18f5). They gave the same CHECKs as they did there, and the same SEPARATIONs as on a new server.
+- The largest field, 10,000 wells of 10,000 rows, with no memory limit. Every well was extended, and all were there 7 s after a kill.
+- Thousands of SEPARATIONs with different wells and `from`, at 64M and 128M.
+- 30 checks of overlapping coils at once. Each ended `unfinished` at 30 s, and other requests took a few milliseconds meanwhile.
+- 3,000 clients among 10,000 parallel laterals, a reader that pauses for 40 s, pipelined requests, a half-closed connection, and exponents that overflow.
+
+### Bug 3: an EXTEND gets `OK` on a failing disk, and its rows are gone after a restart
+**Input.** On a new server, add these. `CHECK plan 5 50` has `rig` as a conflict, at 0.770.
+
+    plan planned 0 0 0 0.3 2 / 0 0 0 / 1000 90 90 / 2000 90 90
+    rig drilled -6 1300 0 0.3 2 / 200 0 0 / 400 0 0 / 620 0 0 / 650 0 0 / 680 0 0
+
+1. Make the disk fail, with `strace -f -o /dev/null -p PID -e inject=fsync,fdatasync,ftruncate:error=EIO`.
+2. Send an older file, as in the ticket: `REPLACE rig rig drilled -6 1300 0 0.3 2 / 200 0 0 / 400 0 0`. It gets `ERR maybe_saved`.
+3. To be sure that the well is whole, send `EXTEND rig / 200 0 0 / 400 0 0 / 620 0 0 / 650 0 0 / 680 0 0`.
+4. Stop the server, by SIGTERM or SIGKILL, and start it on the same folder without the fault. Send LIST, and the same CHECK.
+
+**Right answer.** Either the EXTEND gets `ERR not_saved` or `ERR maybe_saved`, or it gets `OK` and `rig` is still at 680.000 and a conflict. It was sent after the REPLACE had been answered, so the well ends at 680 m whether or not the REPLACE was saved. README.md says that a confirmed EXTEND survives a failing disk. NOTES.md lets an EXTEND with no new rows get `OK` on a full disk, but there its rows are safely saved.
+
+**What it did.** The EXTEND gets `OK`. After the restart, LIST has `rig` at 400.000, and the CHECK ends `VERDICT clear conflict=0 near=0 distant=1 unchecked=0`. The new server logs no warning of it, even with `DATA_THERE=1`.
+
+With `REMOVE rig` as step 2, the EXTEND also gets `OK`, and the whole well is gone. It's the same if every write after the first fails too, as when a disk turns read-only. Nothing was lost if only the syncs failed, or if the disk recovered 3 s before the stop.
+
+### For the owner to decide
+These go on from the five above. Each follows from README.md or NOTES.md, but could hurt a user.
+
+6. **An EXTEND that skips a file is accepted, and can hide a collision.** Add `plan planned 0 100 0 0.3 2 / 3000 0 0` and `rig drilled 0 0 0 0.3 2 / 1000 0 0`. The rig's next file is `1000 0 0 / 1100 20 90 / 1300 20 90 / 1400 0 0`, and its last is `1400 0 0 / 1700 0 0`. Sent in order, they make `CHECK plan 5 200` a conflict, with `distance=0.000`. If the last is sent first, it gets `OK`, and the CHECK is `clear` at 92.570. The skipped file is then refused, until a REPLACE. The server can't tell an unknown tie-in from a new row. Should a client be able to say that its first row is a tie-in, or be told how many rows were passed over?
+7. **A file that starts at a tie-in is also accepted as a whole well.** A REPLACE of that `rig` by its last file alone gets `OK`, and turns the same conflict into `clear`, since the 1,400 m above its first row are filled in from the wellhead. Should a first row that deep be refused, unless there's a row at depth 0?
+8. **A stranger can remove a neighbor, and nothing logs it.** A second connection took `rig`'s handle from LIST and removed it, and the conflict became `clear`. Having no sign-in is settled. Should a REMOVE or a REPLACE leave a line in the log?
+9. **Question 4 also affects checks that report nobody.** I put 10,000 wells on a square grid of 300 m, each of 9,999 rows and 20 km, building to 60 degrees at azimuth 45. A `CHECK … 5 100` of the middle one had no approaches, and took 19 s, and then 16 s when repeated. A `SEPARATION … 1.5 5` with ten near neighbors took 17.6 s, and then 17.5 s, where NOTES.md promises a fraction. On a machine half as fast, these would run past the 30 s limit.
