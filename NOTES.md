@@ -1,7 +1,7 @@
 # Notes
 
 ## Open questions
-- **Should an EXTEND pass over a saved row that's listed twice, or out of order?** The ticket passes over each row that the well has, but rule 4 refuses depths that don't strictly increase. Rule 4 is kept, so `400 0 0 / 200 0 0` and `400 0 0 / 400 0 0` get `depth_not_increasing row=2`, even if the well has those rows.
+None.
 
 ## Rules that must always hold
 1. My proposal is called clear only when every neighbor has been checked, or safely ruled out by distance.
