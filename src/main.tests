@@ -771,6 +771,83 @@ test "when planners send files that disagree at once, one is saved and the other
   })
 }
 
+// ## Tied extensions
+
+fn extend_tied(handle: Str, rows: Str, on: Str = "planner") -> Text {
+  extend("{handle} tied", rows, on)
+}
+
+test "a tied extension is refused until the file before it has been sent" {
+  with_server(() => {
+    plan = add("plan planned 0 100 0 0.3 2", "3000 0 0")
+    rig = add("rig drilled 0 0 0 0.3 2", "1000 0 0")
+    expect extend_tied(rig, "1400 0 0 / 1700 0 0") == "ERR no_tie_in"
+    expect send("LIST").ends_with(" rig drilled 1000.000")
+    expect extend_tied(rig, "1000 0 0 / 1100 20 90 / 1300 20 90 / 1400 0 0") == "OK"
+    expect extend_tied(rig, "1400 0 0 / 1700 0 0") == "OK"
+    expect send("CHECK {plan} 5 200") == """
+      CHECKING plan depth=3000.000 neighbors=1
+      APPROACH rig conflict clearance=-6.035 distance=0.000 depth=1342.863 neighbor_depth=1358.819 reused=nothing
+      VERDICT conflict conflict=1 near=0 distant=0 unchecked=0
+      """
+  })
+}
+
+test "only new rows need a tie-in, and a plain extension's refusals come first" {
+  with_server(() => {
+    rig = add("rig drilled 0 0 0 0.3 2", "1000 0 0\n1100 20 90\n1300 20 90\n1400 0 0\n1700 0 0")
+    expect send("EXTEND {rig} tied\nEND") == "OK"
+    expect extend_tied("nosuch", "1800 0 0") == "ERR unknown_handle"
+    for (words, rows, reply, depth) in [
+      ("tied", "1300 20 90 / 1400 0 0", "OK", 1700),
+      ("tied", "1800 0 0", "ERR no_tie_in", 1700),
+      ("tied", "1400 0 0 / 1800 0 0", "ERR no_tie_in", 1700),
+      ("tied", "1700 1 0 / 1800 0 0", "ERR depth_not_increasing row=1", 1700),
+      ("tied", "1900 0 0 / 1800 0 0", "ERR depth_not_increasing row=2", 1700),
+      ("tied", "1800 180 0", "ERR direction_reverses row=1", 1700),
+      ("tied", "1800 0", "ERR bad_row row=1 field=columns", 1700),
+      ("tie", "1700 0 0 / 1800 0 0", "ERR usage EXTEND handle [tied]", 1700),
+      ("tied tied", "1700 0 0 / 1800 0 0", "ERR usage EXTEND handle [tied]", 1700),
+      ("tied", "1000 0 0 / 1400 0 0 / 1.7e3 0 0 / 1800 0 0", "OK", 1800),
+      ("", "1900 0 0", "OK", 1900),
+    ] {
+      expect extend("{rig} {words}", rows) == reply
+      expect send("LIST").ends_with(" rig drilled {depth}.000")
+    }
+  })
+}
+
+test "when two tied extensions race from the same tie-in, the well gains only one" {
+  with_server(() => {
+    rig = add("rig drilled 0 0 0 0.3 2", "1900 0 0")
+    replies = simulate(only: [], () => {
+      tasks.map([1930, 1960], depth => extend_tied(rig, "1900 0 0 / {depth} 0 0", on: "c{depth}"))
+    })
+
+    if replies[0] == "OK" {
+      expect replies[1] == "ERR no_tie_in"
+      expect send("LIST").ends_with(" rig drilled 1930.000")
+    } else {
+      expect replies == ["ERR depth_not_increasing row=2", "OK"]
+      expect send("LIST").ends_with(" rig drilled 1960.000")
+      expect extend(rig, "1930 0 0") == "ERR depth_not_increasing row=1"
+    }
+  })
+}
+
+test "a tied extension adds nothing to a well that a racing replacement has cut back" {
+  with_server(() => {
+    rig = add("rig drilled 0 0 0 0 0", "10 0 0\n20 0 0")
+    requests: List<Text> = [
+      "REPLACE {rig} rig drilled 0 0 0 0 0\n10 0 0\nEND",
+      "EXTEND {rig} tied\n20 0 0\n30 0 0\nEND",
+    ]
+    replies = simulate(only: [], () => tasks.map_index(2, i => send(requests[i], on: "client-{i}")))
+    expect replies[0] == "OK" and replies[1] is "OK" | "ERR no_tie_in"
+    expect send("LIST").ends_with(" rig drilled 10.000")
+  })
+}
+
 // ## Failures
 
 type Change = add | extend | replace | remove
