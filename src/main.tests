@@ -848,6 +848,35 @@ test "a tied extension adds nothing to a well that a racing replacement has cut 
   })
 }
 
+// File i has rows i and i + 1 of a survey, so it begins with its tie-in.
+type FileNumber = Int where 0 <= it < 4
+
+test "however a rig's tied files are missed, repeated or raced, its well has no gap" (
+  rounds: [[FileNumber; 2]; 4],
+) {
+  with_server(() => {
+    rows = ["10 0 0", "20 9 90", "30 0 0", "40 9 180", "50 0 0"]
+    rig = add("rig drilled 0 0 0 0 0", rows[0])
+    var last_row = 0
+    for files in rounds {
+      replies = tasks.map_index(2, i => {
+        extend_tied(rig, "{rows[files[i]]} / {rows[files[i] + 1]}", on: "client-{i}")
+      })
+
+      for i, file in files {
+        expect replies[i] == "OK" or (replies[i] == "ERR no_tie_in" and file > last_row)
+      }
+
+      for i, file in files {
+        if replies[i] == "OK" { last_row = max(last_row, file + 1) }
+      }
+    }
+
+    whole = add("whole planned 0 0 0 0 0", rows[..last_row + 1].join("\n"))
+    expect send("PATH {rig}") == send("PATH {whole}")
+  })
+}
+
 // ## Failures
 
 type Change = add | extend | replace | remove
