@@ -16,6 +16,7 @@ None.
 10. My well ends up the same whether I EXTEND it by only its new rows, those with their tie-in, or its whole survey.
 11. Once an EXTEND has been accepted, sending it again changes nothing.
 12. An EXTEND never changes or removes a saved row.
+13. A tied EXTEND only adds rows directly after a tie-in that I sent and the well ended with.
 
 ## Other rules
 - No neighbor can be excused. A sidetrack always conflicts with its parent in a CHECK, so it's judged by SEPARATION, with a `from` below where the two part. To keep two plans apart, upload one as drilled.

@@ -5,7 +5,7 @@ import ./protocol { Upload }
 import ./refusal { Refusal }
 import ./reuse
 import ./state { database, Converted, State, Well }
-import ./survey { Row }
+import ./survey { Row, Survey }
 
 // Returns the new well's handle.
 pub fn add_well(upload: Upload) -> Text {
@@ -17,12 +17,12 @@ pub fn add_well(upload: Upload) -> Text {
   })
 }
 
-pub fn extend_well(handle: Str, rows: [Row]) {
+pub fn extend_well(handle: Str, rows: [Row], is_tied: Bool) {
   // The survey is converted outside the change, so that other writers don't wait for that. If one
   // of them changes this well meanwhile, it starts again from their version.
   loop {
     earlier = database.state().well(handle)
-    longer = earlier.survey.extended(rows) catch flaw { fail Refusal.flawed(flaw) }
+    longer = extended(earlier.survey.value, rows, is_tied)
     if longer.rows.size == earlier.survey.rows.size { return }
 
     converted =
@@ -31,6 +31,27 @@ pub fn extend_well(handle: Str, rows: [Row]) {
     was_saved = change((state, _) => extension.apply(edit state, handle))
     if was_saved { return }
   }
+}
+
+fn extended(saved: Survey, sent: [Row], is_tied: Bool) -> Survey fails Refusal {
+  claim if succeeds { saved.extended(sent) returns plain and result == plain }
+
+  // A tied extension only adds rows that were sent directly after the one that the well ended with.
+  claim if succeeds and is_tied and result.rows.size > saved.rows.size {
+    result.is_tied_to(saved, sent)
+  }
+
+  // Nothing else is refused for its tie-in, and a plain extension's refusals come first.
+  claim (fails :no_tie_in)
+    == (is_tied
+      and saved.extended(sent) returns _
+      and (any row in sent { not saved.rows.has(row) })
+      and not sent.has(saved.rows[saved.rows.size - 1]))
+
+  longer = saved.extended(sent) catch flaw { fail Refusal.flawed(flaw) }
+  has_new_rows = longer.rows.size > saved.rows.size
+  if is_tied and has_new_rows and not sent.has(saved.last_row()) { fail Refusal.no_tie_in }
+  longer
 }
 
 // A well, and the longer one that may take its place.
@@ -43,6 +64,9 @@ fn Extension.apply(self, edit state: State, handle: Str) -> Bool fails Refusal {
   claim if (old state).well(handle) returns was {
     state.well(handle) returns now and was.survey.rows.is_prefix_of(now.survey.rows)
   }
+
+  // It's only saved onto the well that it was worked out from, so its tie-in is still the end.
+  claim identical(state, old state) or ((old state).well(handle) returns was and was == @earlier)
 
   if state.well(handle) != @earlier { return false }
   state.replace(handle, @converted)

@@ -996,7 +996,7 @@ test "a server that's told it has wells won't start without them, and call every
 
 test "a command with the wrong number of words is told its form" {
   with_server(() => {
-    expect send("EXTEND\n1 0 0\nEND") == "ERR usage EXTEND handle"
+    expect send("EXTEND\n1 0 0\nEND") == "ERR usage EXTEND handle [tied]"
     expect send("REPLACE a\n1 0 0\nEND")
       == "ERR usage REPLACE handle name drilled|planned north east down radius growth"
     expect send("REMOVE a b") == "ERR usage REMOVE handle"

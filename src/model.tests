@@ -164,8 +164,8 @@ type Factor = Int where 1000 <= it <= 20_000
 
 type Action =
   | add(Name, Kind, Sketch)
-  | extend(which: u8, Leg, repeats: u16)
-  | resend(which: u8, repeats: u16)
+  | extend(which: u8, Leg, repeats: u16, is_tied: Bool)
+  | resend(which: u8, repeats: u16, is_tied: Bool)
   | replace(which: u8, Name, Kind, Revision)
   | remove(which: u8)
   | check(which: u8, margin: u16, beyond: u16)
@@ -183,6 +183,11 @@ fn picked_rows(survey: Survey, bits: Int) -> List<Row> {
   rows
 }
 
+fn extend(well: ModelWell, rows: [Row], is_tied: Bool) -> Text {
+  option = if is_tied { " tied" } else { "" }
+  send("EXTEND {well.handle}{option}\n{rows_text(rows)}")
+}
+
 fn take_action(edit wells: List<ModelWell>, action: Action) {
   match action {
     :add(name, kind, sketch) => {
@@ -194,19 +199,25 @@ fn take_action(edit wells: List<ModelWell>, action: Action) {
         wells.push(ModelWell { handle, name: name.name, kind, sketch })
       }
     }
-    :extend(which, leg, repeats) => if not wells.is_empty() {
+    :extend(which, leg, repeats, is_tied) => if not wells.is_empty() {
       edit well = wells[which % wells.size]
       if well.sketch.legs.size == 12 { return }  // A sketch can't hold any more.
       longer = well.sketch.revised(:extend(leg))
-      more = longer.survey().rows[well.sketch.survey().rows.size..]
-      sent = picked_rows(well.sketch.survey(), repeats) + more
-      expect send("EXTEND {well.handle}\n{rows_text(sent)}") == "OK"
-      well.sketch = longer
+      saved = well.sketch.survey()
+      more = longer.survey().rows[saved.rows.size..]
+      repeated = picked_rows(saved, repeats)
+      reply = extend(well, repeated + more, is_tied)
+      if is_tied and not more.is_empty() and repeated.last() != saved.rows.last() {
+        expect reply == "ERR no_tie_in"
+      } else {
+        expect reply == "OK"
+        well.sketch = longer
+      }
     }
-    :resend(which, repeats) => if not wells.is_empty() {
+    :resend(which, repeats, is_tied) => if not wells.is_empty() {
       well = wells[which % wells.size]
       sent = picked_rows(well.sketch.survey(), repeats)
-      expect send("EXTEND {well.handle}\n{rows_text(sent)}") == "OK"
+      expect extend(well, sent, is_tied) == "OK"
     }
     :replace(which, name, kind, revision) => if not wells.is_empty() {
       at = which % wells.size

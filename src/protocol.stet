@@ -16,7 +16,7 @@ pub data Upload { name: Text, kind: Kind, survey: Frozen<Survey> }
 
 pub type Request =
   | add(Upload)
-  | extend(handle: Text, rows: List<Row>)
+  | extend(handle: Text, rows: List<Row>, is_tied: Bool)
   | replace(handle: Text, upload: Upload)
   | remove(handle: Text)
   | list
@@ -31,8 +31,9 @@ pub fn parse(line: Str, rows: [Text]) -> Request fails Refusal {
   match words {
     ["ADD", _, _, _, _, _, _, _] => :add(parse_upload(words[1..], rows))
     ["ADD", ..] => fail Refusal.usage("ADD {upload_form}")
-    ["EXTEND", handle] => :extend(handle, parse_rows(rows))
-    ["EXTEND", ..] => fail Refusal.usage("EXTEND handle")
+    ["EXTEND", handle] => :extend(handle, parse_rows(rows), is_tied: false)
+    ["EXTEND", handle, "tied"] => :extend(handle, parse_rows(rows), is_tied: true)
+    ["EXTEND", ..] => fail Refusal.usage("EXTEND handle [tied]")
     ["REPLACE", handle, _, _, _, _, _, _, _] => :replace(handle, parse_upload(words[2..], rows))
     ["REPLACE", ..] => fail Refusal.usage("REPLACE handle {upload_form}")
     ["REMOVE", handle] => :remove(handle)

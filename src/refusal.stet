@@ -7,6 +7,7 @@ pub type Refusal =
   | bad_value(field: Text)
   | bad_row(row: Int, field: Text)
   | flawed(Flaw)
+  | no_tie_in
   | unknown_handle
   | name_taken
   | too_many_wells
@@ -22,6 +23,7 @@ pub fn Refusal.reply(self) -> Text {
     :flawed(:reversal(row)) => "direction_reverses row={row}"
     :flawed(:no_depth) => "no_depth"
     :flawed(:too_many_rows) => "too_many_rows limit={survey.max_rows}"
+    :no_tie_in => "no_tie_in"
     :unknown_handle => "unknown_handle"
     :name_taken => "name_taken"
     :too_many_wells => "too_many_wells"

@@ -68,8 +68,8 @@ fn read_rows(edit connection: Connection) -> List<Text> {
 fn respond(edit connection: Connection, request: Request) {
   match request {
     :add(upload) => connection.send("OK {edits.add_well(upload)}\n")
-    :extend(handle, rows) => {
-      edits.extend_well(handle, rows)
+    :extend(handle, rows, is_tied) => {
+      edits.extend_well(handle, rows, is_tied)
       connection.send("OK\n")
     }
     :replace(handle, upload) => {
