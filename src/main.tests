@@ -1,8 +1,8 @@
 // These tests run the real main on a simulated network, disk and clock.
 import tasks
 import server/scenarios {
-  becomes_true, checkpoint, main_host, power_loss, run_command, send_sigterm, set_disk_fault, start,
-  wait, write_bytes, write_bytes_until,
+  becomes_true, checkpoint, kill, main_host, power_loss, run_command, send_sigterm, set_disk_fault,
+  start, wait, write_bytes, write_bytes_until,
 }
 
 with scenarios
@@ -981,6 +981,38 @@ test "a change whose sync fails isn't said to be unsaved, since it may turn up l
     rig = add("rig drilled 0 0 0 0 0", "10 0 0")
     set_disk_fault(:error)
     expect send("EXTEND {rig}\n15 0 0\nEND") == "ERR maybe_saved"
+  })
+}
+
+// After `working` more writes, syncs and truncations, this many fail. So a change whose sync fails
+// can't be taken out of the log.
+fn break_disk(working: Int, failing: Size = 1000) {
+  main_host().edit_disk(disk => {
+    disk.failing_changes = List.filled_by(failing, i => if i == 0 { working } else { 0 })
+  })
+}
+
+fn mend_disk() { main_host().edit_disk(disk => disk.failing_changes.clear()) }
+
+test "an extension isn't confirmed while a change that may have been saved could undo it" {
+  with_server(() => {
+    plan = add("plan planned 0 0 0 0.3 2", "0 0 0\n1000 90 90\n2000 90 90")
+    (header, rows) = ("rig drilled -6 1300 0 0.3 2", "200 0 0\n400 0 0\n620 0 0\n650 0 0\n680 0 0")
+    rig = add(header, rows)
+    conflict = send("CHECK {plan} 5 50")
+    expect conflict.contains("APPROACH rig conflict clearance=0.770 ")
+
+    break_disk(working: 1)
+    expect send(each("REPLACE {rig} {header}\n200 0 0\n400 0 0\nEND", "REMOVE {rig}"))
+      == "ERR maybe_saved"
+    reply = extend("{rig} {each("", "tied")}", rows)
+    kill()
+    mend_disk()
+    start([])
+    if reply is not ("ERR not_saved" | "ERR maybe_saved") {
+      expect reply == "OK" and send("LIST", on: "later").ends_with(" rig drilled 680.000")
+      expect send("CHECK {plan} 5 50", on: "later") == conflict
+    }
   })
 }
 
