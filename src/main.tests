@@ -1016,6 +1016,33 @@ test "an extension isn't confirmed while a change that may have been saved could
   })
 }
 
+test "however the disk fails, an earlier change never undoes one that was confirmed" {
+  with_server(() => {
+    rig = add("rig drilled 0 0 0 0 0", "10 0 0\n20 0 0")
+    requests: List<Text> = [
+      "REMOVE {rig}",
+      "REPLACE {rig} rig drilled 0 0 0 0 0\n10 0 0\nEND",
+      "EXTEND {rig}\n30 0 0\nEND",
+
+      // These leave the well as it was.
+      "REPLACE {rig} rig drilled 0 0 0 0 0\n10 0 0\n20 0 0\nEND",
+      "EXTEND {rig} tied\n20 0 0\nEND",
+      "EXTEND {rig}\nEND",
+    ]
+
+    // A sync that fails may still have put the change on the disk.
+    main_host().edit_disk(disk => { disk.false_sync_failures = 1 })
+    break_disk(working: each(0, 1), failing: each(1, 2, 1000))
+    _ = send(requests[each(0..3)])
+    reply = send(requests[each(0..6)])
+    confirmed = send("LIST")
+    if each(false, true) { power_loss() } else { kill() }
+    mend_disk()
+    start([])
+    if reply == "OK" { expect send("LIST", on: "later") == confirmed }
+  })
+}
+
 test "a server that's told it has wells won't start without them, and call everything clear" {
   scenarios.run(main, autostart: false, settings: ["DATA_THERE=1"], () => {
     run = run_command("--listen 127.0.0.1:8090")

@@ -66,6 +66,11 @@ fn read_rows(edit connection: Connection) -> List<Text> {
 }
 
 fn respond(edit connection: Connection, request: Request) {
+  // Only the store can confirm a change, even one that leaves the wells as they were.
+  claim before Connection.send(_, _) {
+    request is (:list | :path(_) | :check(_, _)) or saved_state.Database<State>.change returned _
+  }
+
   match request {
     :add(upload) => connection.send("OK {edits.add_well(upload)}\n")
     :extend(handle, rows, is_tied) => {
