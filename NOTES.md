@@ -17,6 +17,7 @@ None.
 11. Once an EXTEND has been accepted, sending it again changes nothing.
 12. An EXTEND never changes or removes a saved row.
 13. A tied EXTEND only adds rows directly after a tie-in that I sent and the well ended with.
+14. Once a change has got `OK`, nothing that was answered before I sent it can undo it, even after a restart.
 
 ## Other rules
 - No neighbor can be excused. A sidetrack always conflicts with its parent in a CHECK, so it's judged by SEPARATION, with a `from` below where the two part. To keep two plans apart, upload one as drilled.
@@ -27,7 +28,7 @@ None.
 - A well leaves its wellhead straight down, unless its survey has a row at depth 0. It ends at its last row, and nothing is projected ahead of that.
 - A survey is refused if it has no row below depth 0, or turns by more than 179 degrees between two rows.
 - If a survey has several faults, a row that can't be read is named before one that's out of order.
-- An EXTEND with no new rows, or none at all, saves nothing, so it gets `OK` even if the disk is full.
+- An EXTEND with no new rows, or none at all, saves nothing, and gets `OK` on a healthy disk. While the disk is failing or full, it may get `not_saved` or `maybe_saved`.
 - An EXTEND is compared with the rows that are saved now. If a REPLACE has cut the well back, an earlier EXTEND that's sent again adds its rows again. `0 0 0` is only passed over if it was uploaded as a row.
 - A number may have an exponent, as in `1e3`.
 - A name is unique, and is up to 64 printable ASCII characters. So an ADD that's sent twice gets `name_taken`, and LIST has its handle.

@@ -18,12 +18,19 @@ pub fn add_well(upload: Upload) -> Text {
 }
 
 pub fn extend_well(handle: Str, rows: [Row], is_tied: Bool) {
+  claim if succeeds { saved_state.Database<State>.change returned _ }
+
   // The survey is converted outside the change, so that other writers don't wait for that. If one
   // of them changes this well meanwhile, it starts again from their version.
   loop {
     earlier = database.state().well(handle)
     longer = extended(earlier.survey.value, rows, is_tied)
-    if longer.rows.size == earlier.survey.rows.size { return }
+    if longer.rows.size == earlier.survey.rows.size {
+      // There's nothing to save, but a change that failed may still be in the log, and would take
+      // these rows away at a restart. The store refuses even an empty change until that's settled.
+      if change((state, _) => state.well(handle).survey.continues(longer)) { return }
+      continue
+    }
 
     converted =
       convert(Upload { name: earlier.name, kind: earlier.kind, survey: Frozen.of(longer) })

@@ -1005,12 +1005,15 @@ test "an extension isn't confirmed while a change that may have been saved could
     break_disk(working: 1)
     expect send(each("REPLACE {rig} {header}\n200 0 0\n400 0 0\nEND", "REMOVE {rig}"))
       == "ERR maybe_saved"
-    reply = extend("{rig} {each("", "tied")}", rows)
+    is_mended = each(false, true)
+    if is_mended { mend_disk() }
+    expect extend("{rig} {each("", "tied")}", rows)
+      == if is_mended { "OK" } else { "ERR not_saved" }
     kill()
     mend_disk()
     start([])
-    if reply is not ("ERR not_saved" | "ERR maybe_saved") {
-      expect reply == "OK" and send("LIST", on: "later").ends_with(" rig drilled 680.000")
+    if is_mended {
+      expect send("LIST", on: "later").ends_with(" rig drilled 680.000")
       expect send("CHECK {plan} 5 50", on: "later") == conflict
     }
   })
