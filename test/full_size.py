@@ -1,62 +1,10 @@
 #!/usr/bin/env python3
 """Runs the built server at its limits: the longest surveys, a full field and many clients."""
 import math
-import os
-import socket
-import subprocess
-import tempfile
 import time
 from concurrent.futures import ThreadPoolExecutor
-from contextlib import contextmanager
 
-PORT = int(os.environ["PORT"])
-MAX_ROWS = 10_000
-MAX_WELLS = 10_000
-
-
-class Client:
-    def __init__(self):
-        self.socket = socket.create_connection(("127.0.0.1", PORT), timeout=60)
-        self.replies = self.socket.makefile()
-
-    def read(self):
-        line = self.replies.readline()
-        assert line, "the server closed the connection"
-        return line.rstrip()
-
-    def ask(self, *lines):
-        self.socket.sendall(("\n".join(lines) + "\n").encode())
-        return self.read()
-
-    def add(self, header, rows):
-        reply = self.ask(f"ADD {header}", *rows, "END")
-        assert reply.startswith("OK "), reply
-        return reply[3:]
-
-    def listing(self, request):
-        return [self.read() for _ in range(int(self.ask(request)[3:]))]
-
-    def check(self, handle, margin, reach):
-        """Returns the fields of each approach, and the verdict's line."""
-        assert self.ask(f"CHECK {handle} {margin} {reach}").startswith("CHECKING ")
-        approaches = []
-        while (line := self.read()).startswith("APPROACH "):
-            approaches.append(dict(word.split("=") for word in line.split()[3:]))
-        return approaches, line
-
-    def separation(self, handle, numbers):
-        """Returns the fields of each factor, with those of its stretches, and the verdict's line."""
-        assert self.ask(f"SEPARATION {handle} {numbers}").startswith("CHECKING ")
-        factors = []
-        while not (line := self.read()).startswith("VERDICT "):
-            keyword, name, *words = line.split()
-            fields = dict(word.split("=") for word in words if "=" in word)
-            if keyword == "FACTOR":
-                factors.append(fields | {"name": name, "stretches": []})
-            else:
-                assert (keyword, name) == ("STRETCH", factors[-1]["name"]), line
-                factors[-1]["stretches"].append(fields)
-        return factors, line
+from harness import MAX_ROWS, MAX_WELLS, Client, new_server
 
 
 def clearances(approaches):
@@ -243,20 +191,6 @@ def small_machine():
         for numbers in ("20 20", "20 20 150"):
             assert "unchecked=0" in client.separation(pad[0], numbers)[1]
     each_kind_of_request(*pads[0][6:8])
-
-
-@contextmanager
-def new_server(**settings):
-    data = tempfile.mkdtemp(dir=".")
-    command = [os.environ["PROGRAM"], "--listen", f"127.0.0.1:{PORT}", "--data", data]
-    server = subprocess.Popen(command, stdout=subprocess.PIPE, env=os.environ | settings)
-    try:
-        assert server.stdout.readline().startswith(b"listening")
-        yield
-        server.terminate()
-        assert server.wait(10) == 0
-    finally:
-        server.kill()
 
 
 def main():
