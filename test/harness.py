@@ -32,6 +32,14 @@ class Client:
     def listing(self, request):
         return [self.read() for _ in range(int(self.ask(request)[3:]))]
 
+    def lines(self, request):
+        """Returns the lines of a check's reply, without what it reused."""
+        lines = [self.ask(request)]
+        assert lines[0].startswith("CHECKING "), lines
+        while not lines[-1].startswith("VERDICT "):
+            lines.append(self.read().partition(" reused=")[0])
+        return lines
+
     def check(self, handle, margin, reach):
         """Returns the fields of each approach, and the verdict's line."""
         assert self.ask(f"CHECK {handle} {margin} {reach}").startswith("CHECKING ")

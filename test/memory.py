@@ -1,0 +1,77 @@
+#!/usr/bin/env python3
+"""Runs the built server under memory limits. It has to serve every well that it accepts."""
+import os
+import subprocess
+import time
+
+from harness import MAX_WELLS, Client, new_server
+
+
+def upright(row_count):
+    return [f"{i + 1} 0 0" for i in range(row_count)]
+
+
+def fill(rows, most=MAX_WELLS):
+    """Adds wells in a line until there's no room, and returns their handles."""
+    client, handles, survey = Client(), [], "\n".join(rows)
+    for i in range(most):
+        reply = client.ask(f"ADD w{i} drilled {30 * i} 0 0 0.3 2", survey, "END")
+        if reply == "ERR not_saved":
+            break
+        assert reply.startswith("OK "), reply
+        handles.append(reply[3:])
+    return handles
+
+
+def verdict(wells, conflict, near):
+    word = "conflict" if conflict else "clear"
+    distant = len(wells) - 1 - conflict - near
+    return f"VERDICT {word} conflict={conflict} near={near} distant={distant} unchecked=0"
+
+
+def restart(limit, row_count, most, least, conflicts):
+    with new_server(STET_MEMORY=limit) as server:
+        wells = fill(upright(row_count), most)
+        assert len(wells) >= least, len(wells)
+        for end in (server.kill, server.stop):
+            lines = Client().lines(f"CHECK {wells[5]} 5 100")
+            assert lines[-1] == verdict(wells, conflicts, near=6), lines
+            end()
+            server.start(STET_MEMORY=limit)
+            client = Client()
+            assert len(client.listing("LIST")) == len(wells)
+            assert client.lines(f"CHECK {wells[5]} 5 100") == lines
+            assert client.ask(f"REMOVE {wells.pop()}") == "OK"
+
+
+def lowered_limit():
+    with new_server() as server:
+        wells = fill(upright(9000), 1500)
+        server.stop()
+        environment = os.environ | {"STET_MEMORY": "128M"}
+        run = subprocess.run(server.command, env=environment, capture_output=True, timeout=30)
+        assert run.returncode == 1 and run.stdout == b"", run
+        assert b"needs more memory" in run.stderr, run
+
+        # Earlier releases took all of these at 512M.
+        for settings in ({"STET_MEMORY": "512M"}, {}):
+            server.kill()
+            server.start(**settings)
+            assert len(Client().listing("LIST")) == 1500
+            assert Client().lines(f"CHECK {wells[5]} 5 100")[-1] == verdict(wells, 2, near=6)
+
+
+def main():
+    for scene, *arguments in [
+        (restart, "128M", 9000, 250, 150, 2),
+        (restart, "256M", 600, 10_000, 5000, 0),
+        (restart, "512M", 9000, 1500, 1000, 2),
+        (lowered_limit,),
+    ]:
+        started = time.monotonic()
+        scene(*arguments)
+        print(f"{scene.__name__} {arguments}: {time.monotonic() - started:.1f} s")
+
+
+if __name__ == "__main__":
+    main()
