@@ -61,12 +61,37 @@ def lowered_limit():
             assert Client().lines(f"CHECK {wells[5]} 5 100")[-1] == verdict(wells, 2, near=6)
 
 
+def full_server():
+    with new_server(STET_MEMORY="128M") as server:
+        wells = fill(upright(9000))
+        for _ in range(2):
+            client = Client()
+            assert client.check(wells[5], 5, 100)[1] == verdict(wells, 2, near=6)
+            ending = client.separation(wells[5], "1.5 5")[1]
+            assert ending == verdict(wells, 2, near=9) + " from=0.000"
+            assert len(client.listing(f"PATH {wells[5]}")) == 9001
+            assert client.ask(f"EXTEND {wells[6]}", "9001 0 0", "END") in ("OK", "ERR not_saved")
+
+            # Changes that need no more room aren't refused.
+            assert client.ask(f"EXTEND {wells[7]}", *upright(9000), "END") == "OK"
+            correction = f"REPLACE {wells[50]} w50 drilled 1500 1 0 0.3 2"
+            assert client.ask(correction, *upright(9000), "END") == "OK"
+            server.kill()
+            server.start(STET_MEMORY="128M")
+
+        client = Client()
+        for handle in wells[-20:]:
+            assert client.ask(f"REMOVE {handle}") == "OK"
+        assert client.ask(f"EXTEND {wells[6]}", "9001 0 0", "END") == "OK"
+
+
 def main():
     for scene, *arguments in [
         (restart, "128M", 9000, 250, 150, 2),
         (restart, "256M", 600, 10_000, 5000, 0),
         (restart, "512M", 9000, 1500, 1000, 2),
         (lowered_limit,),
+        (full_server,),
     ]:
         started = time.monotonic()
         scene(*arguments)
