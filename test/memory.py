@@ -1,10 +1,12 @@
 #!/usr/bin/env python3
 """Runs the built server under memory limits. It has to serve every well that it accepts."""
 import os
+import random
 import subprocess
 import time
+from concurrent.futures import ThreadPoolExecutor
 
-from harness import MAX_WELLS, Client, new_server
+from harness import MAX_ROWS, MAX_WELLS, Client, new_server
 
 
 def upright(row_count):
@@ -85,6 +87,52 @@ def full_server():
         assert client.ask(f"EXTEND {wells[6]}", "9001 0 0", "END") == "OK"
 
 
+def draw_rows(draw):
+    """Returns any survey from a single long leg to a tight coil, which has the most chords."""
+    count = draw.choice([draw.randint(1, 100), draw.randint(1, MAX_ROWS), MAX_ROWS])
+    step = draw.choice([1, 20_000 // count])
+    turn = draw.choice([0, 0, 0, 1, 1, draw.randint(0, 179), 179])
+    return [f"{step * (i + 1)} 90 {turn * i % 360}" for i in range(count)]
+
+
+def grow_until_full(seed):
+    """Grows wells by each kind of change, and returns the handles of all that were accepted."""
+    draw, client, handles, refusals = random.Random(seed), Client(), [], 0
+    while refusals < 10:
+        rows, place = draw_rows(draw), len(handles)
+        header = f"{seed}-{place} drilled 0 0 {1000 * place + 20 * seed} 0.3 2"
+        change = draw.choice([None, "EXTEND {}", "REPLACE {} " + header])
+        reply = client.ask(f"ADD {header}", *(rows[:1] if change else rows), "END")
+        if reply.startswith("OK "):
+            handles.append(reply[3:])
+            reply = client.ask(change.format(handles[-1]), *rows, "END") if change else "OK"
+        assert reply in ("OK", "ERR not_saved"), reply
+        refusals += reply != "OK"
+    return handles
+
+
+def answers(handles):
+    client = Client()
+    replies = [client.listing("LIST")]
+    for handle in handles:
+        replies.append(client.listing(f"PATH {handle}")[-1])
+        for request in (f"CHECK {handle} 5 50", f"SEPARATION {handle} 1 1 0.5"):
+            replies.append(client.lines(request))
+            assert " unchecked=0" in replies[-1][-1], replies[-1]
+    return replies
+
+
+def any_full_field(limit, client_count):
+    with new_server(STET_MEMORY=limit) as server, ThreadPoolExecutor(client_count) as pool:
+        fields = list(pool.map(grow_until_full, range(client_count)))
+        assert sum(map(len, fields)) > 10
+        samples = [handles[:2] + handles[-2:] for handles in fields]
+        before = list(pool.map(answers, samples))
+        server.kill()
+        server.start(STET_MEMORY=limit)
+        assert list(pool.map(answers, samples)) == before
+
+
 def main():
     for scene, *arguments in [
         (restart, "128M", 9000, 250, 150, 2),
@@ -92,6 +140,10 @@ def main():
         (restart, "512M", 9000, 1500, 1000, 2),
         (lowered_limit,),
         (full_server,),
+        (any_full_field, "32M", 2),
+        (any_full_field, "64M", 4),
+        (any_full_field, "128M", 8),
+        (any_full_field, "256M", 8),
     ]:
         started = time.monotonic()
         scene(*arguments)
