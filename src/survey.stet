@@ -23,7 +23,32 @@ pub type Survey {
   claim every i in 1..@rows.size { @rows[i - 1].depth < @rows[i].depth }
   claim 0 < @rows.size <= max_rows and @rows[@rows.size - 1].depth > 0
 
-pub Survey is Bytes
+data SavedSurvey { wellhead: Wellhead, uncertainty: Uncertainty, rows: List<Row> }
+
+pub SavedSurvey is Bytes
+
+// A list doubles as it's read, so the rows are trimmed. Otherwise a survey could take twice as much
+// memory after a restart as it did when it was accepted.
+pub Survey is StandIn {
+  fn stand_in(self) -> SavedSurvey {
+    SavedSurvey { wellhead: @wellhead, uncertainty: @uncertainty, rows: @rows }
+  }
+
+  fn from_stand_in(take saved: SavedSurvey) -> Survey? {
+    var rows = take saved.rows
+    for i in 1..rows.size {
+      if rows[i].depth <= rows[i - 1].depth { return none }
+    }
+
+    if rows.size > max_rows or (try rows.last()).depth == 0 { return none }
+    rows.shrink_to_fit()
+    Survey { wellhead: saved.wellhead, uncertainty: saved.uncertainty, rows }
+  }
+}
+
+pub proof fn survey_reads_back(survey: Survey) {
+  claim Survey.from_stand_in(survey.stand_in()) == survey
+}
 
 // Rows are numbered from 1.
 pub type Flaw = depth_order(row: Int) | reversal(row: Int) | no_depth | too_many_rows

@@ -1,3 +1,4 @@
+import codec
 import ./samples
 
 // Two rows that are level, and two in one upright plane, with exactly this angle between them.
@@ -59,4 +60,16 @@ test "every short extension agrees with a plain one" {
       expect saved.extended(sent).rows == expected
     }
   }
+}
+
+test "a survey has the same bytes as in the first release" {
+  survey = Survey(
+    Wellhead { north: 1, east: -2, down: 3 },
+    Uncertainty { at_wellhead: 300, per_kilometer: 2000 },
+    [Row { depth: 1, inclination: 2, azimuth: 3 }, Row { depth: 4, inclination: 5, azimuth: 6 }],
+  )
+  saved = bytes.encode(survey)
+  expect codec.hex(saved)
+    == "8315072c30af9983eb496f72ac84012103820b0608d7192c0119d007a20379569f6040c8020103050406"
+  expect bytes.try_decode<Survey>(saved) == survey
 }
