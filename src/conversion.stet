@@ -4,7 +4,7 @@ part proofs/conversion
 import vectors { Vec3 }
 import ./geometry { Point, Segment }
 import ./survey { Row, Survey, Wellhead, row_above, turn_between }
-import ./units { meter }
+import ./units { degree, meter }
 import ./well_path { Capsule, Chord, WellPath }
 
 // A capsule has one radius, so a longer one would overstate the uncertainty at its top.
@@ -59,6 +59,23 @@ pub fn Conversion.new(survey: Frozen<Survey>, earlier: Frozen<Conversion>? = non
 fn Conversion.unchanged_stations(self, survey: Survey) -> List<Station> {
   if survey.wellhead != @survey.wellhead { return [] }
   @stations[..@survey.rows.common_prefix(survey.rows).size]
+}
+
+// An upper bound on the size of a survey's path, which is far quicker than converting it.
+pub fn most_chords(survey: Survey) -> Size {
+  // A leg turns by no more than its change of inclination plus its change of azimuth.
+  var turn = 0
+  for i, lower in survey.rows {
+    upper = row_above(survey.rows, i)
+    swing = (lower.azimuth - upper.azimuth).abs()
+    turn += (lower.inclination - upper.inclination).abs() + min(swing, 360 * degree - swing)
+  }
+
+  // Turning takes the most chords if it's spread evenly. A radian is taken as less than it is,
+  // since a chord's length is rounded down.
+  depth = survey.total_depth()
+  radian = 50 * degree
+  survey.rows.size + depth / max_chord_length + (depth * turn / (8 * max_sag * radian)).isqrt()
 }
 
 // Adds the chords between two rows, and returns where they end. Positions are measured from the

@@ -1,6 +1,7 @@
 // The requests that change wells. Each returns only once its change is on disk.
 import server/rules
 import server/saved_state { Tx }
+import ./memory { Needs }
 import ./protocol { Upload }
 import ./refusal { Refusal }
 import ./reuse
@@ -95,10 +96,17 @@ fn convert(upload: Upload) -> Converted {
 fn change<T: Copy + Owned>(
   apply: pure fn(edit State, edit Tx) -> T fails Refusal uses nothing,
 ) -> T {
+  limit = memory.limit()
   database.change(rules.no_caller(), (state, tx) => {
     // No change saves a well whose envelope leaves out any of its survey.
     claim if (old state).is_valid() { state.is_valid() }
 
-    apply(edit state, edit tx)
+    // No change leaves wells that the server wouldn't start with.
+    claim if succeeds and Needs(old state).are_met_by(limit) { Needs(state).are_met_by(limit) }
+
+    needs = Needs(state)
+    outcome = apply(edit state, edit tx)
+    if not needs.may_become(Needs(state), limit) { fail Refusal.memory_full }
+    outcome
   })
 }

@@ -7,9 +7,11 @@ import net
 import runtime
 import system
 import tasks
+import server/config
 import server/listener
 import server/saved_state
 import ./edits
+import ./memory { Needs }
 import ./reuse { Cache, Recent }
 import ./state { database }
 import ./talk
@@ -37,11 +39,22 @@ fn serve(address: net.Address) {
   if not has_listened { tasks.quit(1) }
 }
 
+fn check_memory() {
+  needs = Needs(database.state().value)
+  if needs.are_met_by(memory.limit()) { return }
+  megabytes = needs.least_limit().ceil_div(1 << 20)
+  fail config.exit_error(
+    1,
+    "the server needs more memory for these wells: a limit of at least {megabytes}M",
+  )
+}
+
 fn main() {
   system.private_file_modes()  // so that this machine's other users can't read what it saves
   options = cli.read<Options>("clearance")
   folder: Path = options.data?.path() else "data"
   with saved_state.Store = database.open_in(folder), Recent = Cache(runtime.read(:memory_limit)) {
+    check_memory()
     database.upkeep().run(() => serve(options.listen))
   }
 }

@@ -11,6 +11,7 @@ pub type Refusal =
   | unknown_handle
   | name_taken
   | too_many_wells
+  | memory_full
   | busy
 
 pub fn Refusal.reply(self) -> Text {
@@ -27,6 +28,7 @@ pub fn Refusal.reply(self) -> Text {
     :unknown_handle => "unknown_handle"
     :name_taken => "name_taken"
     :too_many_wells => "too_many_wells"
+    :memory_full => "not_saved"
     :busy => "busy"
   }
 

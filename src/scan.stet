@@ -15,7 +15,7 @@ import ./verdict { Criteria, Finding }
 import ./well_path { Chord, Envelope }
 
 // The number of neighbors that one scan works on at once.
-const batch_size = 4
+pub const batch_size = 4
 
 // Where the proposal comes closest to one neighbor. The distance is between their centerlines.
 // Only a factor has stretches.

@@ -2,6 +2,7 @@
 import server/saved_state
 import server/store
 import ./conversion { capsules_of, is_path_of }
+import ./footprint
 import ./measure { Measure }
 import ./refusal { Refusal }
 import ./room { has_room }
@@ -35,10 +36,19 @@ pub fn Converted.new(name: Str, kind: Kind, survey: Frozen<Survey>, path: WellPa
   Converted { well: Well { name, kind, survey, envelope: path.envelope } }
 }
 
-data WellIndexes { name: store.Index<Text> }
+// The last two begin with the well's kind.
+data WellIndexes {
+  name: store.Index<Text>,
+  bytes: store.Index<Text>,
+  path_bytes: store.Index<(Text, Int)>,
+}
 
 WellIndexes is store.Indexes<Text, Well> {
-  fn add_keys(edit self, _handle: Text, well: Well) { @name.add_unique(well.name) }
+  fn add_keys(edit self, _handle: Text, well: Well) {
+    @name.add_unique(well.name)
+    @bytes.add_amount(well.kind.name, footprint.of_well(well.survey.value))
+    @path_bytes.add((well.kind.name, footprint.of_path(well.survey.value)))
+  }
 }
 
 pub type State {
@@ -102,6 +112,24 @@ pub spec fn State.is_safe_to_drill(self, handle: Str, measure: Measure, margin: 
       has_room(measure, proposal.survey.value, well.survey.value, margin)
     }
   }
+}
+
+// ## Memory
+
+pub fn State.well_count(self) -> Size { @wells.size() }
+
+pub fn State.footprint(self) -> Int {
+  Kind.all.sum(kind => @wells.sum_by(it => it.bytes, kind.name))
+}
+
+// The footprints of up to `count` paths.
+pub fn State.largest_paths(self, kind: Kind, count: Size) -> List<Int> {
+  @wells
+    .all_by(it => it.path_bytes)
+    .under(kind.name)
+    .reversed()
+    .limit(count)
+    .map(row => row.walk_key().1)
 }
 
 // ## Changes

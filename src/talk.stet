@@ -32,6 +32,7 @@ pub fn handle_connection(edit connection: Connection) {
     respond(edit connection, protocol.parse(line, rows)) catch e {
       match e {
         Refusal(refusal) => {
+          if refusal is :memory_full { Log.line("can't save a change: it needs more memory") }
           connection.send(refusal.reply())
 
           // The client may be speaking another protocol, so its later lines mustn't be run.
