@@ -1,6 +1,7 @@
 // The requests that change wells. Each returns only once its change is on disk.
 import server/rules
 import server/saved_state { Tx }
+import ./footprint
 import ./memory { Needs }
 import ./protocol { Upload }
 import ./refusal { Refusal }
@@ -89,8 +90,15 @@ pub fn replace_well(handle: Str, upload: Upload) {
 pub fn remove_well(handle: Str) { change((state, _) => state.remove(handle)) }
 
 fn convert(upload: Upload) -> Converted {
-  conversion = reuse.convert(upload.name, upload.survey) else fail Refusal.busy
-  Converted(upload.name, upload.kind, upload.survey, conversion.path.value)
+  bytes = footprint.of_path(upload.survey.value)
+  memory.with_room(
+    _ => bytes,
+    () => {
+      if not memory.is_free_for(bytes) { fail Refusal.memory_full }
+      conversion = reuse.convert(upload.name, upload.survey) else fail Refusal.busy
+      Converted(upload.name, upload.kind, upload.survey, conversion.path.value)
+    },
+  )
 }
 
 fn change<T: Copy + Owned>(

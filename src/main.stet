@@ -4,7 +4,6 @@
 
 import cli
 import net
-import runtime
 import system
 import tasks
 import server/config
@@ -53,7 +52,7 @@ fn main() {
   system.private_file_modes()  // so that this machine's other users can't read what it saves
   options = cli.read<Options>("clearance")
   folder: Path = options.data?.path() else "data"
-  with saved_state.Store = database.open_in(folder), Recent = Cache(runtime.read(:memory_limit)) {
+  with saved_state.Store = database.open_in(folder), Recent = Cache() {
     check_memory()
     database.upkeep().run(() => serve(options.listen))
   }

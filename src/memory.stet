@@ -1,10 +1,15 @@
 // Keeps the wells within the memory limit, with room to serve them.
 //
-// What they need is worked out from the saved wells alone, and isn't measured. So it's the same
-// after a restart, and doesn't depend on what other clients are doing.
+// What they need is worked out from the saved wells alone, so it's the same after a restart. More
+// may really be in use, as when removals leave gaps, or a slow check holds surveys that have
+// changed. So the caches and the wells also only grow into memory that's measured to be free.
 import runtime
+import server/slots
+import ./footprint
+import ./refusal { Refusal }
+import ./reuse { Recent }
 import ./scan { batch_size }
-import ./state { State }
+import ./state { database, State }
 
 // The runtime stops large requests at 75%. The rest of that is for the rows that clients are
 // sending, and the store's buffers.
@@ -12,6 +17,8 @@ const usable_percent = 70
 
 // A check or a LIST takes this much for each well, in its lists of them.
 const listed_bytes = 400
+
+const max_wait = 30s
 
 // With no setting and no container, it's the machine's memory. A scene has no limit.
 pub fn limit() -> Int { runtime.read(:memory_limit) else Size.max_items() }
@@ -26,8 +33,6 @@ pub fn Needs.new(state: State) -> Needs {
     largest_request: for_listing(state) + paths.sorted().last_items(batch_size + 1).sum(),
   }
 }
-
-pub fn for_listing(state: State) -> Int { state.well_count() * listed_bytes }
 
 fn Needs.spare(self, limit: Int) -> Int { limit / 100 * usable_percent - @wells - @largest_request }
 
@@ -44,4 +49,49 @@ pub fn Needs.may_become(self, after: Needs, limit: Int) -> Bool {
   claim if result and limit >= 0 and @are_met_by(limit) { after.are_met_by(limit) }
 
   after.spare(limit) >= min(@spare(limit), limit / 16)
+}
+
+// ## Requests
+
+pub fn for_listing(state: State) -> Size { state.well_count() * listed_bytes }
+
+pub fn for_path(state: State, handle: Str) -> Size {
+  footprint.of_path(state.well(handle).survey.value)
+}
+
+pub fn for_check(state: State, handle: Str) -> Size {
+  for_listing(state) + for_path(state, handle) + state.largest_paths(:drilled, batch_size).sum()
+}
+
+// Waits until the other requests leave room for this one. What the wells and the largest request
+// don't need is shared between the caches and further requests.
+pub fn with_room<T, E>(size_in: fn(State) -> Size fails Refusal, work: fn() -> T fails E) -> T
+    fails E | Refusal {
+  loop {
+    bytes = size_in(database.state().value)
+    needs = needs_with(bytes)
+    spare = max(needs.spare(limit()), 0)
+    for_caches = spare / 8 * 5
+    for_requests = needs.largest_request + spare - for_caches
+    outcome = slots.run_when_free_by_size("memory", bytes, for_requests, max_wait, () => {
+      // If the wells have grown much while it waited, it asks again.
+      if size_in(database.state().value) > bytes + bytes / 8 { return none }
+      Recent.keep_within(for_caches, needs.measured_spare())
+      some(work())
+    }) else fail Refusal.busy
+
+    if take outcome is some(value) { return value }
+  }
+}
+
+// Whether there's really room for a path of this size, and for the largest request.
+pub fn is_free_for(bytes: Size) -> Bool { needs_with(bytes).measured_spare() >= 0 }
+
+fn needs_with(request_bytes: Size) -> Needs {
+  needs = Needs(database.state().value)
+  Needs { ..needs, largest_request: max(needs.largest_request, request_bytes) }
+}
+
+fn Needs.measured_spare(self) -> Int {
+  Needs { ..self, wells: runtime.read(:memory_long_lived) else @wells }.spare(limit())
 }

@@ -19,11 +19,11 @@ import ./well_path { WellPath }
 
 const max_entries = 100_000
 
-// A cache may use this many bytes, or a twelfth of the memory limit if that's less. It only gives
-// way as entries are added, so it has to leave room for the requests that add them.
+// The most that one cache's entries may weigh, however much memory there is.
 const max_bytes = 320_000_000
 
 // Roughly what each takes. A path or a survey counts again for each entry that shares it.
+const entry_bytes = 512
 const capsule_bytes = 80
 const row_bytes = 24
 const score_bytes = 8
@@ -37,6 +37,7 @@ pub shared port Recent = Cache {
   keep_comparison,
   profile,
   keep_profile,
+  keep_within,
 }
 
 // The names of a proposal and a neighbor, and what's measured between them.
@@ -52,19 +53,32 @@ pub type Cache {
   measurements: Lru<(Pair, Int?), Measurement>,
 }
 
-pub fn Cache.new(memory_limit: Int? = none) -> Cache {
-  bytes = if memory_limit is some(limit) { min(max_bytes, limit / 12) } else { max_bytes }
+pub fn Cache.new() -> Cache {
   Cache {
-    conversions: Lru.new(max_entries, bytes),
-    floors: Lru.new(max_entries, bytes),
-    measurements: Lru.new(max_entries, bytes),
+    conversions: Lru.new(max_entries, max_bytes),
+    floors: Lru.new(max_entries, max_bytes),
+    measurements: Lru.new(max_entries, max_bytes),
   }
+}
+
+// The caches may take `total` bytes, but only `free` more than they do now.
+fn Cache.keep_within(edit self, total: Int, free: Int) {
+  resize(edit @conversions, total, free)
+  resize(edit @floors, total, free)
+  resize(edit @measurements, total, free)
+}
+
+// The weights leave out stations and lists' spare room, so each of the three only gets a fifth.
+fn resize<K: Key + Copy, V>(edit cache: Lru<K, V>, total: Int, free: Int) {
+  weight = cache.max_weight - cache.free_weight
+  allowed = if free < 0 { 0 } else { min(total / 5, weight + free / 5) }
+  cache.set_limits(max_entries, min(allowed, max_bytes))
 }
 
 fn Cache.conversion(edit self, name: Str) -> Frozen<Conversion>? { @conversions.get(name) }
 
 fn Cache.keep_conversion(edit self, name: Str, take entry: Frozen<Conversion>, may_grow: Bool) {
-  weight = entry.path.capsules.size * capsule_bytes
+  weight = entry_bytes + entry.path.capsules.size * capsule_bytes
   if not may_grow { @conversions.shrink_before_put(weight) }
   _ = @conversions.put(name, entry, weight)
 }
@@ -72,7 +86,7 @@ fn Cache.keep_conversion(edit self, name: Str, take entry: Frozen<Conversion>, m
 fn Cache.floor(edit self, pair: Pair) -> Floor? { @floors.get(pair) }
 
 fn Cache.keep_floor(edit self, pair: Pair, take entry: Floor, may_grow: Bool) {
-  weight = entry.row_count() * row_bytes
+  weight = entry_bytes + entry.row_count() * row_bytes
   if not may_grow { @floors.shrink_before_put(weight) }
   _ = @floors.put(pair, entry, weight)
 }
@@ -83,7 +97,7 @@ fn Cache.comparison(edit self, pair: Pair) -> Comparison? {
 }
 
 fn Cache.keep_comparison(edit self, pair: Pair, take entry: Comparison, may_grow: Bool) {
-  weight = entry.capsule_count() * capsule_bytes
+  weight = entry_bytes + entry.capsule_count() * capsule_bytes
   if not may_grow { @measurements.shrink_before_put(weight) }
   _ = @measurements.put((pair, none), :compared(entry), weight)
 }
@@ -94,7 +108,8 @@ fn Cache.profile(edit self, pair: Pair, limit: Int) -> Frozen<Profile>? {
 }
 
 fn Cache.keep_profile(edit self, pair: Pair, take entry: Frozen<Profile>, may_grow: Bool) {
-  weight = entry.comparison.capsule_count() * capsule_bytes + entry.scores.size * score_bytes
+  weight =
+    entry_bytes + entry.comparison.capsule_count() * capsule_bytes + entry.scores.size * score_bytes
   if not may_grow { @measurements.shrink_before_put(weight) }
   _ = @measurements.put((pair, entry.limit), :profiled(entry), weight)
 }

@@ -4,6 +4,7 @@ import net
 import server/listener { Connection, EndReason }
 import server/saved_state
 import ./edits
+import ./memory
 import ./protocol { Request }
 import ./refusal { Refusal }
 import ./replies
@@ -27,9 +28,7 @@ pub const options: listener.Options = listener.Options {
 pub fn handle_connection(edit connection: Connection) {
   loop {
     connection.mark_idle()  // A shutdown doesn't wait for a connection that is between requests.
-    line = read_line(edit connection)
-    rows = if protocol.has_rows(line) { read_rows(edit connection) } else { [] }
-    respond(edit connection, protocol.parse(line, rows)) catch e {
+    serve_request(edit connection) catch e {
       match e {
         Refusal(refusal) => {
           if refusal is :memory_full { Log.line("can't save a change: it needs more memory") }
@@ -48,6 +47,18 @@ pub fn handle_connection(edit connection: Connection) {
       }
     }
   }
+}
+
+fn serve_request(edit connection: Connection) {
+  request = read_request(edit connection)
+  respond(edit connection, request)
+}
+
+// The text is freed here, so that a request doesn't hold it while it waits for memory.
+fn read_request(edit connection: Connection) -> Request {
+  line = read_line(edit connection)
+  rows = if protocol.has_rows(line) { read_rows(edit connection) } else { [] }
+  protocol.parse(line, rows)
 }
 
 fn read_line(edit connection: Connection) -> Text {
@@ -86,9 +97,17 @@ fn respond(edit connection: Connection, request: Request) {
       edits.remove_well(handle)
       connection.send("OK\n")
     }
-    :list => connection.send(replies.listing(database.state().all_wells()))
-    :path(handle) => send_path(edit connection, handle)
-    :check(handle, criteria) => send_check(edit connection, handle, criteria)
+    :list => memory.with_room(memory.for_listing, () => {
+      connection.send(replies.listing(database.state().all_wells()))
+    })
+    :path(handle) => memory.with_room(
+      state => memory.for_path(state, handle),
+      () => { send_path(edit connection, handle) },
+    )
+    :check(handle, criteria) => memory.with_room(
+      state => memory.for_check(state, handle),
+      () => { send_check(edit connection, handle, criteria) },
+    )
   }
 }
 

@@ -13,10 +13,10 @@ def upright(row_count):
     return [f"{i + 1} 0 0" for i in range(row_count)]
 
 
-def fill(rows, most=MAX_WELLS):
+def fill(rows, most=MAX_WELLS, first=0):
     """Adds wells in a line until there's no room, and returns their handles."""
     client, handles, survey = Client(), [], "\n".join(rows)
-    for i in range(most):
+    for i in range(first, first + most):
         reply = client.ask(f"ADD w{i} drilled {30 * i} 0 0 0.3 2", survey, "END")
         if reply == "ERR not_saved":
             break
@@ -87,6 +87,31 @@ def full_server():
         assert client.ask(f"EXTEND {wells[6]}", "9001 0 0", "END") == "OK"
 
 
+def gaps_from_removals():
+    """Short wells that are removed leave gaps that long ones can't use."""
+    with new_server(STET_MEMORY="128M"):
+        client, wells = Client(), fill(upright(9000), 20)
+        short = fill(upright(300), first=20)
+        for i, handle in enumerate(short):
+            if i % 4 > 0:
+                assert client.ask(f"REMOVE {handle}") == "OK"
+        wells += short[::4] + fill(upright(9000), first=MAX_WELLS)
+        assert client.check(wells[5], 5, 100)[1] == verdict(wells, 2, near=6)
+
+
+def stalled_check():
+    """A check that isn't being read holds the old surveys, while every well is extended."""
+    with new_server(STET_MEMORY="128M"):
+        wells, stalled, client = fill(upright(300)), Client(), Client()
+        assert client.ask(f"REMOVE {wells.pop()}") == "OK"  # to make room for the new rows
+        assert stalled.ask(f"CHECK {wells[4000]} 5 100000").startswith("CHECKING ")
+        for handle in wells:
+            assert client.ask(f"EXTEND {handle}", "301 0 0", "END") in ("OK", "ERR not_saved")
+        while not stalled.read().startswith("VERDICT "):
+            pass
+        assert client.ask(f"EXTEND {wells[-1]}", "301 0 0", "END") == "OK"
+
+
 def draw_rows(draw):
     """Returns any survey from a single long leg to a tight coil, which has the most chords."""
     count = draw.choice([draw.randint(1, 100), draw.randint(1, MAX_ROWS), MAX_ROWS])
@@ -140,6 +165,8 @@ def main():
         (restart, "512M", 9000, 1500, 1000, 2),
         (lowered_limit,),
         (full_server,),
+        (gaps_from_removals,),
+        (stalled_check,),
         (any_full_field, "32M", 2),
         (any_full_field, "64M", 4),
         (any_full_field, "128M", 8),
