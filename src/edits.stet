@@ -90,15 +90,10 @@ pub fn replace_well(handle: Str, upload: Upload) {
 pub fn remove_well(handle: Str) { change((state, _) => state.remove(handle)) }
 
 fn convert(upload: Upload) -> Converted {
-  bytes = footprint.of_path(upload.survey.value)
-  memory.with_room(
-    _ => bytes,
-    () => {
-      if not memory.is_free_for(bytes) { fail Refusal.memory_full }
-      conversion = reuse.convert(upload.name, upload.survey) else fail Refusal.busy
-      Converted(upload.name, upload.kind, upload.survey, conversion.path.value)
-    },
-  )
+  memory.with_room_to_save(footprint.of_path(upload.survey.value), () => {
+    conversion = reuse.convert(upload.name, upload.survey) else fail Refusal.busy
+    Converted(upload.name, upload.kind, upload.survey, conversion.path.value)
+  })
 }
 
 fn change<T: Copy + Owned>(

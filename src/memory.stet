@@ -4,6 +4,7 @@
 // may really be in use, as when removals leave gaps, or a slow check holds surveys that have
 // changed. So the caches and the wells also only grow into memory that's measured to be free.
 import runtime
+import tasks
 import server/slots
 import ./footprint
 import ./refusal { Refusal }
@@ -19,6 +20,7 @@ const usable_percent = 70
 const listed_bytes = 400
 
 const max_wait = 30s
+const max_wait_to_save = 5s
 
 // With no setting and no container, it's the machine's memory. A scene has no limit.
 pub fn limit() -> Int { runtime.read(:memory_limit) else Size.max_items() }
@@ -84,8 +86,23 @@ pub fn with_room<T, E>(size_in: fn(State) -> Size fails Refusal, work: fn() -> T
   }
 }
 
-// Whether there's really room for a path of this size, and for the largest request.
-pub fn is_free_for(bytes: Size) -> Bool { needs_with(bytes).measured_spare() >= 0 }
+// For converting a survey that's to be saved. It also waits for memory that's really free, since
+// the store holds on to old surveys while it rewrites its log.
+pub fn with_room_to_save<T, E>(bytes: Size, work: fn() -> T fails E) -> T fails E | Refusal {
+  if not needs_with(bytes).are_met_by(limit()) { fail Refusal.memory_full }
+  deadline = Clock.monotonic() + max_wait_to_save
+  loop {
+    outcome = with_room(
+      _ => bytes,
+      () => {
+        if needs_with(bytes).measured_spare() < 0 { none } else { some(work()) }
+      },
+    )
+
+    if take outcome is some(value) { return value }
+    if Clock.monotonic() > deadline or tasks.sleep(50ms) is not :woke { fail Refusal.memory_full }
+  }
+}
 
 fn needs_with(request_bytes: Size) -> Needs {
   needs = Needs(database.state().value)
