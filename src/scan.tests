@@ -94,6 +94,20 @@ test "wells that are only near the uncounted part aren't worked on" {
   expect Recent.keep_conversion.calls.size == 1
 }
 
+fn long_slant(north: Int) -> Survey {
+  survey_at(north, 0, List.filled_by(1000, i => (i + 1, 60, 45)))
+}
+
+test "a repeated check that reports nobody converts no neighbor again" {
+  Recent.keep_within(1_000_000, 1_000_000)  // A cache then has room for two of these paths.
+  proposal = well("plan", long_slant(0))
+  neighbors = List.filled_by(20, i => well("w{i}", long_slant(100 + i)))
+  for _ in 0..2 {
+    expect scan(proposal, neighbors, Criteria { margin: meter, range: meter }) == ([], :clear)
+    expect Recent.keep_conversion.calls.count(call => call.args.name != "plan") == 20
+  }
+}
+
 // Slanting wells, so that many have boxes that are much closer than their paths.
 data Slant { north: Slot, east: Slot, heading: u8 }
 
