@@ -135,6 +135,33 @@ test "an approach waits for few neighbors that couldn't be worse" (
   }
 }
 
+type RowCount = Int where 1 <= it <= 1000
+
+test "however long the wells are, a repeat does no work on a neighbor that it rules out" (
+  slants: [Slant; 13],
+  row_count: RowCount,
+) {
+  Recent.keep_within(50_000, 50_000)
+  wells = List.filled_by(slants.size, i => {
+    rows = List.filled_by(row_count, row => (row + 1, 60, Int(slants[i].heading)))
+    well("w{i}", survey_at(40 * slants[i].north, 40 * slants[i].east, rows))
+  })
+
+  criteria = Criteria {
+    measure: each(Measure.clearance, Measure.factor(0)),
+    margin: 1000,
+    range: 1000,
+  }
+
+  first = scan(wells[0], wells[1..], criteria)
+  earlier = Recent.conversion.calls.size
+  expect scan(wells[0], wells[1..], criteria) == first
+
+  // It needs only its own path, and those of the neighbors that it measures.
+  measured = (Recent.comparison.calls.size + Recent.profile.calls.size) / 2
+  expect Recent.conversion.calls.size - earlier == 1 + measured
+}
+
 // Upright wells on a small grid often tie, and their floors are exactly their clearances.
 type Step = Int where -2 <= it <= 2
 type Pad = List<(Step, Step)> where it.size <= 20
