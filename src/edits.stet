@@ -5,7 +5,7 @@ import ./footprint
 import ./memory { Needs }
 import ./protocol { Upload }
 import ./refusal { Refusal }
-import ./reuse
+import ./reuse { Recent }
 import ./state { database, Converted, State, Well }
 import ./survey { Row, Survey }
 
@@ -38,7 +38,7 @@ pub fn extend_well(handle: Str, rows: [Row], is_tied: Bool) {
       convert(Upload { name: earlier.name, kind: earlier.kind, survey: Frozen.of(longer) })
     extension = Extension { earlier, converted }
     was_saved = change((state, _) => extension.apply(edit state, handle))
-    if was_saved { return }
+    if was_saved { return Recent.outdate(earlier.survey) }
   }
 }
 
@@ -84,10 +84,21 @@ fn Extension.apply(self, edit state: State, handle: Str) -> Bool fails Refusal {
 
 pub fn replace_well(handle: Str, upload: Upload) {
   converted = convert(upload)
-  change((state, _) => state.replace(handle, converted))
+  supersede(handle, state => state.replace(handle, converted))
 }
 
-pub fn remove_well(handle: Str) { change((state, _) => state.remove(handle)) }
+pub fn remove_well(handle: Str) { supersede(handle, state => state.remove(handle)) }
+
+// Makes a change that does away with a well's survey.
+fn supersede(handle: Str, apply: pure fn(edit State) fails Refusal uses nothing) {
+  outdated = change((state, _) => {
+    earlier = state.well(handle)
+    apply(edit state)
+    earlier.survey
+  })
+
+  Recent.outdate(outdated)
+}
 
 fn convert(upload: Upload) -> Converted {
   memory.with_room_to_save(footprint.of_path(upload.survey.value), () => {

@@ -38,12 +38,15 @@ pub fn Floor.new(proposal: Counted, neighbor: Conversion, earlier: Floor? = none
   Floor { measure, proposal: proposal.survey, neighbor: neighbor.survey, capsule_counts, least }
 }
 
-pub fn Floor.is_about(self, proposal: Counted, neighbor: Frozen<Survey>) -> Bool {
-  claim if result {
-    has_room(proposal.measure, proposal.survey.value, neighbor.value, @least)
+// If this is about the same surveys, returns a floor that holds these copies of them.
+pub fn Floor.renewed(self, proposal: Counted, neighbor: Frozen<Survey>) -> Floor? {
+  claim if result is some(same) {
+    has_room(proposal.measure, proposal.survey.value, neighbor.value, same.least)
   }
 
-  @measure == proposal.measure and @proposal == proposal.survey and @neighbor == neighbor
-}
+  if @measure != proposal.measure or @proposal != proposal.survey or @neighbor != neighbor {
+    return none
+  }
 
-pub fn Floor.row_count(self) -> Int { @proposal.rows.size + @neighbor.rows.size }
+  Floor { ..self, proposal: proposal.survey, neighbor }
+}

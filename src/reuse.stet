@@ -10,6 +10,7 @@ import ./comparison { Comparison }
 import ./conversion { Conversion }
 import ./counted { Counted }
 import ./floor { Floor }
+import ./footprint
 import ./measure { Measure }
 import ./profile { Profile }
 import ./room { has_room }
@@ -22,10 +23,9 @@ const max_entries = 100_000
 // The most that one cache's entries may weigh, however much memory there is.
 const max_bytes = 320_000_000
 
-// Roughly what each takes. A path or a survey counts again for each entry that shares it.
+// Roughly what each takes. A path counts again for each entry that shares it.
 const entry_bytes = 512
 const capsule_bytes = 80
-const row_bytes = 24
 const score_bytes = 8
 
 pub shared port Recent = Cache {
@@ -33,6 +33,7 @@ pub shared port Recent = Cache {
   keep_conversion,
   floor,
   keep_floor,
+  outdate,
   comparison,
   keep_comparison,
   profile,
@@ -47,10 +48,15 @@ pub data Pair { proposal: Text, neighbor: Text, measure: Measure }
 // limit.
 type Measurement = compared(Comparison) | profiled(Frozen<Profile>)
 
+// A floor shares its surveys with the store, so they cost nothing until a well changes. The old
+// survey then gets an empty entry with its weight, which is dropped after the floors that hold it.
+type FloorKey = between(Pair) | outdated(number: Int)
+
 pub type Cache {
   conversions: Lru<Text, Frozen<Conversion>>,
-  floors: Lru<Pair, Floor>,
+  floors: Lru<FloorKey, Floor?>,
   measurements: Lru<(Pair, Int?), Measurement>,
+  outdated_count: Int = 0,
 }
 
 pub fn Cache.new() -> Cache {
@@ -83,12 +89,20 @@ fn Cache.keep_conversion(edit self, name: Str, take entry: Frozen<Conversion>, m
   _ = @conversions.put(name, entry, weight)
 }
 
-fn Cache.floor(edit self, pair: Pair) -> Floor? { @floors.get(pair) }
+fn Cache.floor(edit self, pair: Pair) -> Floor? { try @floors.get(:between(pair)) }
 
 fn Cache.keep_floor(edit self, pair: Pair, take entry: Floor, may_grow: Bool) {
-  weight = entry_bytes + entry.row_count() * row_bytes
-  if not may_grow { @floors.shrink_before_put(weight) }
-  _ = @floors.put(pair, entry, weight)
+  if not may_grow { @floors.shrink_before_put(entry_bytes) }
+  _ = @floors.put(:between(pair), entry, entry_bytes)
+}
+
+// Call this when a survey is no longer saved.
+fn Cache.outdate(edit self, survey: Frozen<Survey>) {
+  @outdated_count += 1
+
+  // A heavier one evicts nothing.
+  weight = min(footprint.of_well(survey.value), @floors.max_weight)
+  _ = @floors.put(:outdated(@outdated_count), none, weight)
 }
 
 fn Cache.comparison(edit self, pair: Pair) -> Comparison? {
@@ -141,10 +155,13 @@ pub fn floor_between(pair: Pair, proposal: Counted, neighbor: Frozen<Survey>) ->
   }
 
   earlier = Recent.floor(pair)
-  if earlier is some(entry) and entry.is_about(proposal, neighbor) { return entry.least }
+  current = if earlier is some(entry) and entry.renewed(proposal, neighbor) is some(same) {
+    same
+  } else {
+    converted = try convert(pair.neighbor, neighbor)
+    try cores.compute(() => Floor(proposal, converted.value, earlier))
+  }
 
-  converted = try convert(pair.neighbor, neighbor)
-  current = try cores.compute(() => Floor(proposal, converted.value, earlier))
   Recent.keep_floor(pair, current, config.has_memory_for_growth())
   current.least
 }

@@ -108,6 +108,18 @@ test "a repeated check that reports nobody converts no neighbor again" {
   }
 }
 
+test "floors are dropped once the outdated surveys that they may hold fill the cache" {
+  Recent.keep_within(1_000_000, 1_000_000)
+  (proposal, neighbor) = (well("plan", long_slant(0)), well("w", long_slant(100)))
+  criteria = Criteria { margin: meter, range: meter }
+  expect scan(proposal, [neighbor], criteria) == ([], :clear)
+
+  (changes, is_kept) = each((7, true), (8, false))
+  for _ in 0..changes { Recent.outdate(neighbor.survey) }
+  pair = Pair { proposal: "plan", neighbor: "w", measure: :clearance }
+  expect (Recent.floor(pair) is not none) == is_kept
+}
+
 // Slanting wells, so that many have boxes that are much closer than their paths.
 data Slant { north: Slot, east: Slot, heading: u8 }
 
