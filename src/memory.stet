@@ -23,9 +23,9 @@ const max_wait = 30s
 const max_wait_to_save = 5s
 
 // With no setting and no container, it's the machine's memory. A scene has no limit.
-pub fn limit() -> Int { runtime.read(:memory_limit) else Size.max_items() }
+pub fn limit() -> Size { runtime.read(:memory_limit) else Size.max_items() }
 
-pub data Needs { wells: Int, largest_request: Int }
+pub data Needs { wells: Size, largest_request: Size }
 
 pub fn Needs.new(state: State) -> Needs {
   // A check works on its proposal and a batch of drilled wells.
@@ -36,19 +36,21 @@ pub fn Needs.new(state: State) -> Needs {
   }
 }
 
-fn Needs.spare(self, limit: Int) -> Int { limit / 100 * usable_percent - @wells - @largest_request }
+fn Needs.spare(self, limit: Size) -> Int {
+  limit / 100 * usable_percent - @wells - @largest_request
+}
 
-pub fn Needs.are_met_by(self, limit: Int) -> Bool { @spare(limit) >= 0 }
+pub fn Needs.are_met_by(self, limit: Size) -> Bool { @spare(limit) >= 0 }
 
-pub fn Needs.least_limit(self) -> Int {
+pub fn Needs.least_limit(self) -> Size {
   claim @are_met_by(result)
 
   (@wells + @largest_request).ceil_div(usable_percent) * 100
 }
 
 // Growth stops a little early, so that a full server has room for caches and small requests.
-pub fn Needs.may_become(self, after: Needs, limit: Int) -> Bool {
-  claim if result and limit >= 0 and @are_met_by(limit) { after.are_met_by(limit) }
+pub fn Needs.may_become(self, after: Needs, limit: Size) -> Bool {
+  claim if result and @are_met_by(limit) { after.are_met_by(limit) }
 
   after.spare(limit) >= min(@spare(limit), limit / 16)
 }
@@ -94,9 +96,7 @@ pub fn with_room_to_save<T, E>(bytes: Size, work: fn() -> T fails E) -> T fails 
   loop {
     outcome = with_room(
       _ => bytes,
-      () => {
-        if needs_with(bytes).measured_spare() < 0 { none } else { some(work()) }
-      },
+      () => if needs_with(bytes).measured_spare() < 0 { none } else { some(work()) },
     )
 
     if take outcome is some(value) { return value }

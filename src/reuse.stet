@@ -100,7 +100,7 @@ fn Cache.keep_floor(edit self, pair: Pair, take entry: Floor, may_grow: Bool) {
 fn Cache.outdate(edit self, survey: Frozen<Survey>) {
   @outdated_count += 1
 
-  // A heavier one evicts nothing.
+  // An entry that outweighed the whole cache would be ignored, and evict nothing.
   weight = min(footprint.of_well(survey.value), @floors.max_weight)
   _ = @floors.put(:outdated(@outdated_count), none, weight)
 }

@@ -102,11 +102,11 @@ fn respond(edit connection: Connection, request: Request) {
     })
     :path(handle) => memory.with_room(
       state => memory.for_path(state, handle),
-      () => { send_path(edit connection, handle) },
+      () => send_path(edit connection, handle),
     )
     :check(handle, criteria) => memory.with_room(
       state => memory.for_check(state, handle),
-      () => { send_check(edit connection, handle, criteria) },
+      () => send_check(edit connection, handle, criteria),
     )
   }
 }
