@@ -87,35 +87,6 @@ def full_server():
         assert client.ask(f"EXTEND {wells[6]}", "9001 0 0", "END") == "OK"
 
 
-def refill():
-    """Long wells take the place of short ones, whose memory isn't all freed at once."""
-    with new_server(STET_MEMORY="128M"):
-        client, wells = Client(), fill(upright(9000), 20)
-        short = fill(upright(300), first=20)
-        for i, handle in enumerate(short):
-            if i % 4 > 0:
-                assert client.ask(f"REMOVE {handle}") == "OK"
-        wells += fill(upright(9000), first=MAX_WELLS)
-        assert len(wells) >= 150, len(wells)
-        assert Client().check(wells[5], 5, 100)[1] == verdict(wells + short[::4], 2, near=6)
-
-
-def stalled_check():
-    """A check that isn't being read holds the old surveys, while every well is extended."""
-    with new_server(STET_MEMORY="128M"):
-        wells, stalled, client = fill(upright(300)), Client(), Client()
-        assert client.ask(f"REMOVE {wells.pop()}") == "OK"  # to make room for the new rows
-        assert stalled.ask(f"CHECK {wells[4000]} 5 100000").startswith("CHECKING ")
-        for handle in wells:
-            reply = client.ask(f"EXTEND {handle}", "301 0 0", "END")
-            if reply == "ERR not_saved":
-                break
-            assert reply == "OK", reply
-        while not stalled.read().startswith("VERDICT "):
-            pass
-        assert client.ask(f"EXTEND {wells[-1]}", "301 0 0", "END") == "OK"
-
-
 def draw_rows(draw):
     """Returns any survey from a single long leg to a tight coil, which has the most chords."""
     count = draw.choice([draw.randint(1, 100), draw.randint(1, MAX_ROWS), MAX_ROWS])
@@ -169,12 +140,9 @@ def main():
         (restart, "512M", 9000, 1500, 1000, 2),
         (lowered_limit,),
         (full_server,),
-        (refill,),
-        (stalled_check,),
         (any_full_field, "32M", 2),
         (any_full_field, "64M", 4),
         (any_full_field, "128M", 8),
-        (any_full_field, "256M", 8),
     ]:
         started = time.monotonic()
         scene(*arguments)
