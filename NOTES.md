@@ -18,6 +18,7 @@ None.
 12. An EXTEND never changes or removes a saved row.
 13. A tied EXTEND only adds rows directly after a tie-in that I sent and the well ended with.
 14. Once a change has got `OK`, nothing that was answered before I sent it can undo it, even after a restart.
+15. A server can serve every well that it has accepted, before and after a restart with the same memory limit.
 
 ## Other rules
 - No neighbor can be excused. A sidetrack always conflicts with its parent in a CHECK, so it's judged by SEPARATION, with a `from` below where the two part. To keep two plans apart, upload one as drilled.
@@ -39,5 +40,8 @@ None.
 - Earlier work is kept only in memory, and the least recently used is dropped. That affects speed and `reused`, and no clearance or factor. A REPLACE that corrects a row keeps less of it than an extension does.
 - The rows that an EXTEND repeats don't affect what a recheck reuses. A neighbor that was ruled out by distance had no comparison to keep, so it says `reused=nothing` when an EXTEND brings it within the range or the watch.
 - CHECK and SEPARATION share the caches' memory, but neither builds on the other's comparisons. SEPARATION keeps its work for each `limit` and `from`, whatever the `watch`.
-- A SEPARATION that's repeated, or follows an EXTEND, takes a fraction of the first one's time. Among 10,000 wells, a watch of 5 takes about as long as a CHECK that reports as many neighbors.
+- A SEPARATION that's repeated, or follows an EXTEND, takes a fraction of the first one's time, unless it outgrows the caches. Among 10,000 wells, a watch of 5 takes about as long as a CHECK that reports as many neighbors.
+- A check or a PATH keeps its share of memory until its reply has been sent. So on a full server, a client that's slow to read a long reply can hold up the others.
+- A server that isn't full may still be short of memory, as when a slow check holds many surveys that have since changed. An ADD, an EXTEND with new rows or a REPLACE then waits up to 5 s, and gets `not_saved` if none comes free.
+- A server starts with up to a sixteenth of its limit more than it would accept, and then refuses to grow.
 - The server closes a connection after an unknown command or a blank line between requests, a line that's too long, five idle minutes, or a request that takes over a minute to arrive. A shutdown cuts off a check that's still running after about 3 s.
