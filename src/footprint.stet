@@ -19,5 +19,5 @@ pub fn of_path(survey: Survey) -> Size { conversion.most_chords(survey) * chord_
 // one.
 fn allocated(bytes: Size) -> Size {
   rounded = bytes.round_up(1 << (bytes.bit_width() - 3))
-  rounded + min(rounded / 16, page_bytes)
+  if rounded > 8 * page_bytes { rounded + page_bytes } else { rounded }
 }
