@@ -4,52 +4,38 @@ import server/scenarios {
   becomes_true, checkpoint, kill, main_host, power_loss, run_command, send_sigterm, set_disk_fault,
   start, wait, write_bytes, write_bytes_until,
 }
+import ./scenes/client { add, extend, race, send, send_rows, with_rows, with_server }
 
 with scenarios
-
-fn with_server(scenario: fn()) {
-  scenarios.run(main, settings: ["--listen", "127.0.0.1:8090"], scenario)
-}
-
-// Sends a request on the named connection, which stays open, and returns the reply.
-fn send(request: Str, on: Str = "planner") -> Text {
-  write_bytes(on, "{request}\n", 10s).bytes().utf8_lossy().trim_end()
-}
-
-// Adds a well, and returns its handle.
-fn add(header: Str, rows: Str) -> Text {
-  reply = send("ADD {header}\n{rows}\nEND")
-  reply.strip_prefix("OK ") else panic("the well was refused: {reply}")
-}
 
 // ## Uploads
 
 test "a bad survey is refused with the offending row, and the connection carries on" {
   with_server(() => {
     for (rows, reason) in [
-      ("0 0 0\n100 1 0\n100 2 0\n", "depth_not_increasing row=3"),
-      ("100 0 0\n99.999 0 0\n50 0 0\n", "depth_not_increasing row=2"),
-      ("0 0 0\n0 0 0\n", "depth_not_increasing row=2"),
-      ("100 90 0\n200 90 180\n", "direction_reverses row=2"),
-      ("100 180 0\n", "direction_reverses row=1"),
-      ("-1 0 0\n", "bad_row row=1 field=depth"),
-      ("1 0 0\n20000.001 0 0\n", "bad_row row=2 field=depth"),
-      ("1 180.001 0\n", "bad_row row=1 field=inclination"),
-      ("1 0 nan\n", "bad_row row=1 field=azimuth"),
-      ("1 0 0\n2 0\n", "bad_row row=2 field=columns"),
-      ("0 0 0\n", "no_depth"),
+      ("0 0 0 / 100 1 0 / 100 2 0", "depth_not_increasing row=3"),
+      ("100 0 0 / 99.999 0 0 / 50 0 0", "depth_not_increasing row=2"),
+      ("0 0 0 / 0 0 0", "depth_not_increasing row=2"),
+      ("100 90 0 / 200 90 180", "direction_reverses row=2"),
+      ("100 180 0", "direction_reverses row=1"),
+      ("-1 0 0", "bad_row row=1 field=depth"),
+      ("1 0 0 / 20000.001 0 0", "bad_row row=2 field=depth"),
+      ("1 180.001 0", "bad_row row=1 field=inclination"),
+      ("1 0 nan", "bad_row row=1 field=azimuth"),
+      ("1 0 0 / 2 0", "bad_row row=2 field=columns"),
+      ("0 0 0", "no_depth"),
       ("", "no_depth"),
     ] {
-      expect send("ADD a drilled 0 0 0 0 0\n{rows}END") == "ERR {reason}"
+      expect send_rows("ADD a drilled 0 0 0 0 0", rows) == "ERR {reason}"
     }
 
-    _ = add("a drilled 0 0 0 0 0", "100 0 0\n100.001 0 0")
+    _ = add("a drilled 0 0 0 0 0", "100 0 0 / 100.001 0 0")
   })
 }
 
 test "a turn of exactly 179 degrees isn't refused" {
   with_server(() => {
-    expect send("ADD a drilled 0 0 0 0 0\n0 90 62\n100 90 241\nEND").starts_with("OK ")
+    expect send_rows("ADD a drilled 0 0 0 0 0", "0 90 62 / 100 90 241").starts_with("OK ")
   })
 }
 
@@ -66,29 +52,29 @@ test "a bad header gets one reply, and its rows aren't taken for commands" {
       ("a drilled 0 0 0 0 -0.001", "bad_value field=growth"),
       ("a drilled", "usage ADD name drilled|planned north east down radius growth"),
     ] {
-      expect send("ADD {header}\n100 0 0\nEND") == "ERR {reason}"
+      expect send_rows("ADD {header}", "100 0 0") == "ERR {reason}"
     }
   })
 }
 
 test "a survey may have 10,000 rows, and even its last is named if it's out of order" {
   with_server(() => {
-    rows = List.filled_by(9999, i => "{i + 1} 0 0").join("\n")
-    expect send("ADD a drilled 0 0 0 0 0\n{rows}\n9999 0 0\nEND")
+    rows = List.filled_by(9999, i => "{i + 1} 0 0").join(" / ")
+    expect send_rows("ADD a drilled 0 0 0 0 0", "{rows} / 9999 0 0")
       == "ERR depth_not_increasing row=10000"
-    expect send("ADD a drilled 0 0 0 0 0\n{rows}\n10000 0 0\n10001 0 0\nEND")
+    expect send_rows("ADD a drilled 0 0 0 0 0", "{rows} / 10000 0 0 / 10001 0 0")
       == "ERR too_many_rows limit=10000"
     a = add("a drilled 0 0 0 0 0", rows)
-    expect send("EXTEND {a}\n10000 0 0\n10001 0 0\nEND") == "ERR too_many_rows limit=10000"
-    expect send("EXTEND {a}\n10000 0 0\nEND") == "OK"
+    expect extend(a, "10000 0 0 / 10001 0 0") == "ERR too_many_rows limit=10000"
+    expect extend(a, "10000 0 0") == "OK"
     expect send("LIST") == "OK 1\n{a} a drilled 10000.000"
   })
 }
 
 test "when clients upload the same name at once, only one gets a handle" {
   with_server(() => {
-    upload = "ADD a drilled 0 0 0 0 0\n100 0 0\nEND"
-    replies = simulate(only: [], () => tasks.map_index(3, i => send(upload, on: "client-{i}")))
+    upload = with_rows("ADD a drilled 0 0 0 0 0", "100 0 0")
+    replies = race(List.filled(3, upload))
     expect replies.count(reply => reply.starts_with("OK ")) == 1
     expect replies.count(reply => reply == "ERR name_taken") == 2
   })
@@ -99,13 +85,13 @@ test "a well survives a power failure" {
     _ = add("a drilled 0 0 0 0 0", "100 0 0")
     power_loss()
     start([])
-    expect send("ADD a planned 0 0 0 0 0\n5 0 0\nEND", on: "later") == "ERR name_taken"
+    expect send_rows("ADD a planned 0 0 0 0 0", "5 0 0", on: "later") == "ERR name_taken"
   })
 }
 
 test "whatever fails, a well that got a handle is kept, and one that wasn't saved isn't" {
   with_server(() => {
-    reply = simulate(() => send("ADD a drilled 0 0 0 0 0\n100 0 0\nEND"))
+    reply = simulate(() => send_rows("ADD a drilled 0 0 0 0 0", "100 0 0"))
     listing = send("LIST", on: "later")
     if reply.strip_prefix("OK ") is some(handle) {
       expect listing == "OK 1\n{handle} a drilled 100.000"
@@ -123,20 +109,20 @@ test "wells can be listed, replaced and removed" {
     b = add("b drilled 0 0 0 0 0", "200 0 0")
     expect send("LIST") == "OK 2\n{a} a planned 100.000\n{b} b drilled 200.000"
 
-    expect send("REPLACE {a} b drilled 0 0 0 0 0\n90 0 0\nEND") == "ERR name_taken"
-    expect send("REPLACE {a} a drilled 0 0 0 0 0\n90 0 0\nEND") == "OK"
-    expect send("REPLACE {a} a drilled 0 0 0 0 0\n9 0 0\n8 0 0\nEND")
+    expect send_rows("REPLACE {a} b drilled 0 0 0 0 0", "90 0 0") == "ERR name_taken"
+    expect send_rows("REPLACE {a} a drilled 0 0 0 0 0", "90 0 0") == "OK"
+    expect send_rows("REPLACE {a} a drilled 0 0 0 0 0", "9 0 0 / 8 0 0")
       == "ERR depth_not_increasing row=2"
     expect send("REMOVE {b}") == "OK"
     expect send("REMOVE {b}") == "ERR unknown_handle"
-    expect send("REPLACE {b} b drilled 0 0 0 0 0\n90 0 0\nEND") == "ERR unknown_handle"
+    expect send_rows("REPLACE {b} b drilled 0 0 0 0 0", "90 0 0") == "ERR unknown_handle"
     expect send("LIST") == "OK 1\n{a} a drilled 90.000"
   })
 }
 
 test "a path lists its points, with the uncertainty at each" {
   with_server(() => {
-    a = add("a planned 100 200 -30 0.5 10", "0 90 90\n10 90 90")
+    a = add("a planned 100 200 -30 0.5 10", "0 90 90 / 10 90 90")
     expect send("PATH {a}") == """
       OK 3
       0.000 100.000 200.000 -30.000 0.500
@@ -155,7 +141,7 @@ test "a check streams the closest approaches, and accounts for every drilled wel
     _ = add("beside drilled -30 -40 0 0 0", "1000 0 0")
     crossed = add("crossed drilled 4 1002.62 0 0.5 0", "1000 0 0")
     _ = add("other-plan planned 0 0 0 0 0", "1000 0 0")
-    plan = add("plan planned 0 0 0 1 0", "1000 90 90\n2000 90 90")
+    plan = add("plan planned 0 0 0 1 0", "1000 90 90 / 2000 90 90")
     expect send("CHECK {plan} 5 100") == """
       CHECKING plan depth=2000.000 neighbors=3
       APPROACH crossed conflict clearance=2.480 distance=4.000 depth=1366.000 neighbor_depth=636.620 reused=nothing
@@ -176,7 +162,7 @@ test "a distant well isn't ruled out if its uncertainty reaches the proposal, ev
     plan = add("plan planned 0 0 0 0 0", "1000 0 0")
     old_well = add("old drilled 500 0 0 0 0", "1000 0 0")
     expect send("CHECK {plan} 0 0").contains("VERDICT clear")
-    expect send("REPLACE {old_well} old drilled 500 0 0 0 500\n1000 0 0\nEND") == "OK"
+    expect send_rows("REPLACE {old_well} old drilled 500 0 0 0 500", "1000 0 0") == "OK"
     reply = send("CHECK {plan} 0 0")
     expect reply.contains("APPROACH old conflict clearance=-0.020")
 
@@ -188,7 +174,8 @@ test "a distant well isn't ruled out if its uncertainty reaches the proposal, ev
 
 // Adds drilled wells in a line, 10 m apart and more. Their approaches take about 170 bytes each.
 fn add_line_of_wells(count: Int) {
-  uploads = List.filled_by(count, i => "ADD {i.zero_pad(64)} drilled {10 + i} 0 0 0 0\n1 0 0\nEND")
+  uploads =
+    List.filled_by(count, i => with_rows("ADD {i.zero_pad(64)} drilled {10 + i} 0 0 0 0", "1 0 0"))
   replies = write_bytes_until(
     "planner",
     "{uploads.join("\n")}\n",
@@ -245,8 +232,8 @@ test "a check that's under way isn't affected by changes to its wells" {
     plan = add("plan planned 0 0 0 0 0", "1 0 0")
     request = "CHECK {plan} 5 1000"
     lines = check_slowly(request, () => {
-      expect send("REPLACE {last} last drilled 1 0 0 0 0\n1 0 0\nEND", on: "rig") == "OK"
-      expect send("REPLACE {plan} plan planned 0 1 0 0 0\n2 0 0\nEND", on: "rig") == "OK"
+      expect send_rows("REPLACE {last} last drilled 1 0 0 0 0", "1 0 0", on: "rig") == "OK"
+      expect send_rows("REPLACE {plan} plan planned 0 1 0 0 0", "2 0 0", on: "rig") == "OK"
       expect send("CHECK {plan} 5 5", on: "rig").contains("APPROACH last conflict")
     })
 
@@ -270,12 +257,12 @@ test "a check needs a known well, and a range that covers its margin" {
 
 test "an extension's new rows have to go deeper, and sending one twice does no harm" {
   with_server(() => {
-    a = add("a drilled 0 0 0 0 0", "50 0 0\n100 0 0")
-    expect send("EXTEND {a}\n130 1 0\nEND") == "OK"
-    expect send("EXTEND {a}\n130 1 0\nEND") == "OK"
-    expect send("EXTEND {a}\n160 1 0\n150 1 0\nEND") == "ERR depth_not_increasing row=2"
-    expect send("EXTEND {a}\n160 179 180\nEND") == "ERR direction_reverses row=1"
-    expect send("EXTEND b\n160 1 0\nEND") == "ERR unknown_handle"
+    a = add("a drilled 0 0 0 0 0", "50 0 0 / 100 0 0")
+    expect extend(a, "130 1 0") == "OK"
+    expect extend(a, "130 1 0") == "OK"
+    expect extend(a, "160 1 0 / 150 1 0") == "ERR depth_not_increasing row=2"
+    expect extend(a, "160 179 180") == "ERR direction_reverses row=1"
+    expect extend("b", "160 1 0") == "ERR unknown_handle"
     expect send("LIST") == "OK 1\n{a} a drilled 130.000"
   })
 }
@@ -285,7 +272,7 @@ test "a neighbor that drills on toward a clear proposal turns it into a conflict
     plan = add("plan planned 0 1000 0 0 0", "1000 0 0")
     rig = add("rig drilled 0 0 0 0 0", "1000 90 90")
     expect send("CHECK {plan} 5 50").contains("VERDICT clear")
-    expect send("EXTEND {rig}\n1500 90 90\nEND") == "OK"
+    expect extend(rig, "1500 90 90") == "OK"
     expect send("CHECK {plan} 5 50").contains("APPROACH rig conflict clearance=-0.020")
   })
 }
@@ -295,7 +282,7 @@ test "a well that drills straight on is a conflict once its uncertainty reaches 
     plan = add("plan planned 0 100 0 0 0", "2000 0 0")
     rig = add("rig drilled 0 0 0 0 50", "1000 0 0")
     expect send("CHECK {plan} 5 5").contains("VERDICT clear")
-    expect send("EXTEND {rig}\n2000 0 0\nEND") == "OK"
+    expect extend(rig, "2000 0 0") == "OK"
     expect send("CHECK {plan} 5 5").contains("APPROACH rig conflict clearance=-0.020")
   })
 }
@@ -303,10 +290,7 @@ test "a well that drills straight on is a conflict once its uncertainty reaches 
 test "when clients extend a well at once, no confirmed row is lost" {
   with_server(() => {
     a = add("a drilled 0 0 0 0 0", "1 0 0")
-    replies = simulate(only: [], () => {
-      tasks.map([2, 3, 4], depth => send("EXTEND {a}\n{depth} 0 0\nEND", on: "client-{depth}"))
-    })
-
+    replies = race([2, 3, 4].map(depth => with_rows("EXTEND {a}", "{depth} 0 0")))
     path = send("PATH {a}")
     expect replies[2] == "OK"
     for i, reply in replies {
@@ -322,13 +306,12 @@ test "an extension doesn't undo a replacement or a removal that it races with" {
     (rival, outcomes) = each(
       // The rows stay the same, so that only the rest of the well shows that it was replaced.
       (
-        "REPLACE {a} b drilled 0 0 0 0 0\n1 0 0\nEND",
+        with_rows("REPLACE {a} b drilled 0 0 0 0 0", "1 0 0"),
         [("OK", "OK 1\n{a} b drilled 1.000"), ("OK", "OK 1\n{a} b drilled 2.000")],
       ),
       ("REMOVE {a}", [("OK", "OK 0"), ("ERR unknown_handle", "OK 0")]),
     )
-    requests: List<Text> = [rival, "EXTEND {a}\n2 0 0\nEND"]
-    replies = simulate(only: [], () => tasks.map_index(2, i => send(requests[i], on: "client-{i}")))
+    replies = race([rival, with_rows("EXTEND {a}", "2 0 0")])
     listing = send("LIST")
     expect replies[0] == "OK"
     expect outcomes.any(outcome => outcome.0 == replies[1] and outcome.1 == listing)
@@ -350,14 +333,14 @@ test "a recheck redoes only what a new survey changes" {
     _ = add("b drilled 40 0 0 0 2", "2000 0 0")
     request = "CHECK {plan} 5 50"
     expect reuse_in(send(request)) == ["a reused=nothing", "b reused=nothing"]
-    expect send("EXTEND {a}\n530 0 0\nEND", on: "rig") == "OK"
+    expect extend(a, "530 0 0", on: "rig") == "OK"
     expect reuse_in(send(request)) == ["a reused=upper", "b reused=all"]
-    expect send("EXTEND {plan}\n1030 0 0\nEND") == "OK"
+    expect extend(plan, "1030 0 0") == "OK"
     expect reuse_in(send(request)) == ["a reused=upper", "b reused=upper"]
 
     // Another well that takes over a name doesn't inherit its answers.
     expect send("REMOVE {a}") == "OK"
-    _ = add("a drilled 3 0 0 0 2", "500 0 0\n530 0 0")
+    _ = add("a drilled 3 0 0 0 2", "500 0 0 / 530 0 0")
     expect send(request).contains("APPROACH a conflict")
   })
 }
@@ -367,8 +350,7 @@ test "checks that race with an extension see all of it or none, and later ones s
     plan = add("plan planned 0 100 0 0 0", "100 0 0")
     rig = add("rig drilled 0 0 0 0 0", "100 90 90")
     request = "CHECK {plan} 5 50"
-    requests: List<Text> = [request, "EXTEND {rig}\n110 90 90\n150 90 90\nEND", request]
-    replies = simulate(only: [], () => tasks.map_index(3, i => send(requests[i], on: "client-{i}")))
+    replies = race([request, with_rows("EXTEND {rig}", "110 90 90 / 150 90 90"), request])
     expect replies[1] == "OK"
     for reply in [replies[0], replies[2]] {
       is_before = reply.contains("clearance=36.318") and reply.contains("VERDICT clear")
@@ -394,7 +376,7 @@ test "the worst factor isn't the least clearance, and `from` skips the hole abov
   with_server(() => {
     plan = add("plan planned 0 0 0 0.5 4", "3000 0 0")
     _ = add("slot drilled 2.5 0 0 0.5 4", "50 0 0")
-    _ = add("deep drilled 15 -102.5 2502.5 0.5 4", "0 90 90\n200 90 90")
+    _ = add("deep drilled 15 -102.5 2502.5 0.5 4", "0 90 90 / 200 90 90")
     far = add("far drilled 500 0 0 0.5 4", "3000 0 0")
     by_clearance = send("CHECK {plan} 2 50").lines()
     expect by_clearance[1].starts_with("APPROACH slot conflict clearance=1.060 ")
@@ -422,7 +404,7 @@ test "the worst factor isn't the least clearance, and `from` skips the hole abov
     expect separation(plan, "1.5 5") == whole
 
     // A far well that's poorly surveyed is a conflict too. Its last few chords tie, once rounded.
-    expect send("REPLACE {far} far drilled 500 0 0 0.5 120\n3000 0 0\nEND") == "OK"
+    expect send_rows("REPLACE {far} far drilled 500 0 0 0.5 120", "3000 0 0") == "OK"
     expect separation(plan, "1.5 5") == """
       CHECKING plan depth=3000.000 neighbors=3 from=0.000
       FACTOR deep conflict factor=1.309 distance=15.000 depth=2502.500 neighbor_depth=102.500
@@ -440,7 +422,7 @@ test "a neighbor that's met twice has two stretches, whether or not the first is
     plan = add("plan planned 0 0 0 0.5 4", "1000 0 0")
     _ = add(
       "twice drilled 4 -102.5 502.5 0.5 0",
-      "0 90 90\n200 90 90\n300 0 0\n1300 0 0\n1400 90 270\n1700 90 270",
+      "0 90 90 / 200 90 90 / 300 0 0 / 1300 0 0 / 1400 90 270 / 1700 90 270",
     )
     request = "SEPARATION {plan} 1.5 5"
     for reused in ["nothing", "all"] {
@@ -452,7 +434,7 @@ test "a neighbor that's met twice has two stretches, whether or not the first is
         """
     }
 
-    expect send("EXTEND {plan}\n2000 0 0\nEND") == "OK"
+    expect extend(plan, "2000 0 0") == "OK"
     for (reused, on) in [("upper", "planner"), ("nothing", "later")] {
       expect send(request, on) == """
         CHECKING plan depth=2000.000 neighbors=1 from=0.000
@@ -470,7 +452,7 @@ test "a neighbor that's met twice has two stretches, whether or not the first is
 test "a sidetrack is clear from where it has left its parent" {
   with_server(() => {
     _ = add("parent drilled 0 0 0 0.5 4", "3000 0 0")
-    side = add("side planned 0 0 0 0.5 4", "1800 0 0\n2100 30 90\n2600 30 90")
+    side = add("side planned 0 0 0 0.5 4", "1800 0 0 / 2100 30 90 / 2600 30 90")
     for (numbers, top) in [("1.5 5 1800", 1800), ("1.5 5", 0)] {
       reply = separation(side, numbers)
       lines = reply.lines()
@@ -568,7 +550,7 @@ test "a SEPARATION builds on the last with its numbers, whatever was asked in be
       (a[..], ["a reused=upper", "b reused=all"]),
       (plan[..], ["a reused=upper", "b reused=upper"]),
     ] {
-      if not extended.is_empty() { expect send("EXTEND {extended}\n1030 0 0\nEND") == "OK" }
+      if not extended.is_empty() { expect extend(extended, "1030 0 0") == "OK" }
       for request in requests {
         expect reuse_in(send(request)).join(", ") == reused.join(", ")
       }
@@ -599,8 +581,8 @@ test "SEPARATIONs with different numbers that race with an extension each see al
     rig = add("rig drilled 4 0 0 1 0", "50 0 0")
     numbers: List<Text> = ["2 5", "2 5", "3 5", "2 5 20"]
     requests = numbers.map(some_numbers => "SEPARATION {plan} {some_numbers}")
-      + ["EXTEND {rig}\n60 0 0\n70 0 0\nEND"]
-    replies = simulate(only: [], () => tasks.map_index(5, i => send(requests[i], on: "client-{i}")))
+      + [with_rows("EXTEND {rig}", "60 0 0 / 70 0 0")]
+    replies = race(requests)
     expect replies[4] == "OK"
     for i, top in [0, 0, 0, 20] {
       stretches = [55, 75].map(
@@ -614,15 +596,10 @@ test "SEPARATIONs with different numbers that race with an extension each see al
 
 // ## Repeated rows
 
-// The rows are parted by slashes.
-fn extend(handle: Str, rows: Str, on: Str = "planner") -> Text {
-  send("EXTEND {handle}\n{rows.replace(" / ", "\n")}\nEND", on)
-}
-
 test "a tie-in is passed over, and an extension that's sent twice changes nothing" {
   with_server(() => {
     _ = add("old drilled 4 1000 0 0.3 2", "1000 0 0")
-    plan = add("plan planned 0 0 0 0.3 2", "0 0 0\n1000 90 90")
+    plan = add("plan planned 0 0 0 0.3 2", "0 0 0 / 1000 90 90")
     request = "CHECK {plan} 5 500"
     expect send(request).contains("VERDICT clear")
     for reused in ["upper", "all"] {
@@ -639,8 +616,8 @@ test "a tie-in is passed over, and an extension that's sent twice changes nothin
 test "a neighbor's whole survey extends it, and an older one doesn't cut it back" {
   with_server(() => {
     _ = add("old drilled 4 1000 0 0.3 2", "1000 0 0")
-    plan = add("plan planned 0 0 0 0.3 2", "0 0 0\n1000 90 90\n2000 90 90")
-    rig = add("rig drilled -6 1300 0 0.3 2", "200 0 0\n400 0 0\n620 0 0")
+    plan = add("plan planned 0 0 0 0.3 2", "0 0 0 / 1000 90 90 / 2000 90 90")
+    rig = add("rig drilled -6 1300 0 0.3 2", "200 0 0 / 400 0 0 / 620 0 0")
     request = "SEPARATION {plan} 1.5 5 1500"
     first = send(request)
     expect first.contains("FACTOR rig near factor=3.413 ") and first.contains("VERDICT clear")
@@ -669,10 +646,10 @@ test "the saved rows that an extension leaves out stay" {
   with_server(() => {
     // The second well bends, so that its path would show a lost row.
     rows = each(
-      "200 0 0\n400 0 0\n620 0 0\n650 0 0\n680 0 0",
-      "200 5 0\n400 0 0\n620 5 90\n650 5 180\n680 0 0",
+      "200 0 0 / 400 0 0 / 620 0 0 / 650 0 0 / 680 0 0",
+      "200 5 0 / 400 0 0 / 620 5 90 / 650 5 180 / 680 0 0",
     )
-    whole = add("whole planned -6 1300 0 0.3 2", "{rows}\n710 0 0")
+    whole = add("whole planned -6 1300 0 0.3 2", "{rows} / 710 0 0")
     rig = add("rig drilled -6 1300 0 0.3 2", rows)
     expect extend(rig, "400 0 0 / 680 0 0 / 710 0 0") == "OK"
     expect send("LIST").ends_with(" rig drilled 710.000")
@@ -682,7 +659,10 @@ test "the saved rows that an extension leaves out stay" {
 
 test "a correction, or a saved row out of order, is refused with its place in the request" {
   with_server(() => {
-    rig = add("rig drilled -6 1300 0 0.3 2", "200 0 0\n400 0 0\n620 0 0\n650 0 0\n680 0 0\n710 0 0")
+    rig = add(
+      "rig drilled -6 1300 0 0.3 2",
+      "200 0 0 / 400 0 0 / 620 0 0 / 650 0 0 / 680 0 0 / 710 0 0",
+    )
     path = send("PATH {rig}")
     for (rows, reason) in [
       // The well doesn't have these rows.
@@ -715,7 +695,7 @@ test "a correction, or a saved row out of order, is refused with its place in th
 test "a repeated row counts once toward the limit" {
   with_server(() => {
     rows = List.filled_by(10_001, i => "{i + 1} 0 0")
-    long = add("long planned 0 0 0 0 0", rows[..9999].join("\n"))
+    long = add("long planned 0 0 0 0 0", rows[..9999].join(" / "))
     too_many = "ERR too_many_rows limit=10000"
     for (first, last, reply, depth) in [
       (1, 10_001, too_many, 9999),
@@ -723,7 +703,7 @@ test "a repeated row counts once toward the limit" {
       (10_000, 10_000, "OK", 10_000),
       (10_000, 10_001, too_many, 10_000),
     ] {
-      expect extend(long, rows[first - 1..last].join("\n")) == reply
+      expect extend(long, rows[first - 1..last].join(" / ")) == reply
       expect send("LIST") == "OK 1\n{long} long planned {depth}.000"
     }
   })
@@ -739,20 +719,15 @@ test "repeats can't hide a new row beyond those that are read" {
 
 test "when planners send the same file at once, or files that overlap, each gets OK" {
   with_server(() => {
-    saved = "200 0 0\n400 0 0\n620 0 0\n650 0 0\n680 0 0\n710 0 0"
+    saved = "200 0 0 / 400 0 0 / 620 0 0 / 650 0 0 / 680 0 0 / 710 0 0"
     rig = add("rig drilled -6 1300 0 0.3 2", saved)
-    (files, new_rows) = each(
-      ("710 0 0 / 740 0 0\n710 0 0 / 740 0 0", "740 0 0"),
-      ("710 0 0 / 721 1 0\n200 0 0 / 721 1 0 / 740 0 0\n400 0 0", "721 1 0\n740 0 0"),
-    )
-    sent = files.lines()
-    replies = simulate(only: [], () => {
-      tasks.map_index(sent.size, i => extend(rig, sent[i], on: "client-{i}"))
-    })
-
+    same: List<Text> = ["710 0 0 / 740 0 0", "710 0 0 / 740 0 0"]
+    overlapping: List<Text> = ["710 0 0 / 721 1 0", "200 0 0 / 721 1 0 / 740 0 0", "400 0 0"]
+    (files, new_rows) = each((same, "740 0 0"), (overlapping, "721 1 0 / 740 0 0"))
+    replies = race(files.map(rows => with_rows("EXTEND {rig}", rows)))
     expect replies.all(reply => reply == "OK")
     expect send("LIST") == "OK 1\n{rig} rig drilled 740.000"
-    whole = add("whole planned -6 1300 0 0.3 2", "{saved}\n{new_rows}")
+    whole = add("whole planned -6 1300 0 0.3 2", "{saved} / {new_rows}")
     expect send("PATH {rig}") == send("PATH {whole}")
   })
 }
@@ -760,13 +735,10 @@ test "when planners send the same file at once, or files that overlap, each gets
 test "when planners send files that disagree at once, one is saved and the other refused" {
   with_server(() => {
     rig = add("rig drilled 0 0 0 0 0", "10 0 0")
-    replies = simulate(only: [], () => {
-      tasks.map_index(2, i => extend(rig, "10 0 0 / 20 {i} 0", on: "client-{i}"))
-    })
-
+    replies = race([0, 1].map(i => with_rows("EXTEND {rig}", "10 0 0 / 20 {i} 0")))
     winner = if replies[0] == "OK" { 0 } else { 1 }
     expect replies[winner] == "OK" and replies[1 - winner] == "ERR depth_not_increasing row=2"
-    whole = add("whole planned 0 0 0 0 0", "10 0 0\n20 {winner} 0")
+    whole = add("whole planned 0 0 0 0 0", "10 0 0 / 20 {winner} 0")
     expect send("PATH {rig}") == send("PATH {whole}")
   })
 }
@@ -795,8 +767,8 @@ test "a tied extension is refused until the file before it has been sent" {
 
 test "only new rows need a tie-in, and a plain extension's refusals come first" {
   with_server(() => {
-    rig = add("rig drilled 0 0 0 0.3 2", "1000 0 0\n1100 20 90\n1300 20 90\n1400 0 0\n1700 0 0")
-    expect send("EXTEND {rig} tied\nEND") == "OK"
+    rig = add("rig drilled 0 0 0 0.3 2", "1000 0 0 / 1100 20 90 / 1300 20 90 / 1400 0 0 / 1700 0 0")
+    expect extend_tied(rig, "") == "OK"
     expect extend_tied("nosuch", "1800 0 0") == "ERR unknown_handle"
     for (words, rows, reply, depth) in [
       ("tied", "1300 20 90 / 1400 0 0", "OK", 1700),
@@ -820,10 +792,8 @@ test "only new rows need a tie-in, and a plain extension's refusals come first" 
 test "when two tied extensions race from the same tie-in, the well gains only one" {
   with_server(() => {
     rig = add("rig drilled 0 0 0 0.3 2", "1900 0 0")
-    replies = simulate(only: [], () => {
-      tasks.map([1930, 1960], depth => extend_tied(rig, "1900 0 0 / {depth} 0 0", on: "c{depth}"))
-    })
-
+    replies =
+      race([1930, 1960].map(depth => with_rows("EXTEND {rig} tied", "1900 0 0 / {depth} 0 0")))
     if replies[0] == "OK" {
       expect replies[1] == "ERR no_tie_in"
       expect send("LIST").ends_with(" rig drilled 1930.000")
@@ -837,12 +807,11 @@ test "when two tied extensions race from the same tie-in, the well gains only on
 
 test "a tied extension adds nothing to a well that a racing replacement has cut back" {
   with_server(() => {
-    rig = add("rig drilled 0 0 0 0 0", "10 0 0\n20 0 0")
-    requests: List<Text> = [
-      "REPLACE {rig} rig drilled 0 0 0 0 0\n10 0 0\nEND",
-      "EXTEND {rig} tied\n20 0 0\n30 0 0\nEND",
-    ]
-    replies = simulate(only: [], () => tasks.map_index(2, i => send(requests[i], on: "client-{i}")))
+    rig = add("rig drilled 0 0 0 0 0", "10 0 0 / 20 0 0")
+    replies = race([
+      with_rows("REPLACE {rig} rig drilled 0 0 0 0 0", "10 0 0"),
+      with_rows("EXTEND {rig} tied", "20 0 0 / 30 0 0"),
+    ])
     expect replies[0] == "OK" and replies[1] is "OK" | "ERR no_tie_in"
     expect send("LIST").ends_with(" rig drilled 10.000")
   })
@@ -872,7 +841,7 @@ test "however a rig's tied files are missed, repeated or raced, its well has no 
       }
     }
 
-    whole = add("whole planned 0 0 0 0 0", rows[..last_row + 1].join("\n"))
+    whole = add("whole planned 0 0 0 0 0", rows[..last_row + 1].join(" / "))
     expect send("PATH {rig}") == send("PATH {whole}")
   })
 }
@@ -896,21 +865,21 @@ fn view(plan: Str, on: Str) -> Text {
 test "whatever fails, a change is kept if it was confirmed, and is never half made" {
   with_server(() => {
     plan = add("plan planned 0 20 0 0 0", "10 0 0")
-    rig = add("rig drilled 0 0 5 0 0", "0 90 90\n10 90 90")
+    rig = add("rig drilled 0 0 5 0 0", "0 90 90 / 10 90 90")
     clear = "VERDICT clear conflict=0 near=0 distant=1 unchecked=0"
     conflict = "VERDICT conflict conflict=1 near=0 distant=0 unchecked=0"
     before = "plan planned 10.000, rig drilled 10.000: {clear}"
     (request, after) = match each(Change.all) {
       :add => (
-        "ADD new drilled 0 20 0 0 0\n7 0 0\nEND",
+        with_rows("ADD new drilled 0 20 0 0 0", "7 0 0"),
         "plan planned 10.000, rig drilled 10.000, new drilled 7.000: {conflict.replace("distant=0", "distant=1")}",
       )
       :extend => (
-        "EXTEND {rig}\n15 90 90\n25 90 90\nEND",
+        with_rows("EXTEND {rig}", "15 90 90 / 25 90 90"),
         "plan planned 10.000, rig drilled 25.000: {conflict}",
       )
       :replace => (
-        "REPLACE {rig} moved drilled 0 20 0 0 0\n8 0 0\nEND",
+        with_rows("REPLACE {rig} moved drilled 0 20 0 0 0", "8 0 0"),
         "plan planned 10.000, moved drilled 8.000: {conflict}",
       )
       :remove => ("REMOVE {rig}", "plan planned 10.000: {clear.replace("distant=1", "distant=0")}")
@@ -927,7 +896,7 @@ test "whatever fails, a change is kept if it was confirmed, and is never half ma
     }
 
     // What a client has seen stays true, even if a failed sync left bytes that weren't on the disk.
-    expect send("EXTEND {plan}\n11 0 0\nEND", on: "later") == "OK"
+    expect extend(plan, "11 0 0", on: "later") == "OK"
     power_loss()
     start([])
     expect view(plan, on: "last") == seen.replace("plan planned 10.000", "plan planned 11.000")
@@ -941,9 +910,9 @@ test "a full disk refuses every change, and checks go on" {
     before = view(plan, on: "planner")
     set_disk_fault(:full)
     for request in [
-      "ADD new drilled 0 20 0 0 0\n7 0 0\nEND",
-      "EXTEND {rig}\n15 0 0\nEND",
-      "REPLACE {rig} rig drilled 0 20 0 0 0\n8 0 0\nEND",
+      with_rows("ADD new drilled 0 20 0 0 0", "7 0 0"),
+      with_rows("EXTEND {rig}", "15 0 0"),
+      with_rows("REPLACE {rig} rig drilled 0 20 0 0 0", "8 0 0"),
       "REMOVE {rig}",
     ] {
       expect send(request) == "ERR not_saved"
@@ -951,7 +920,7 @@ test "a full disk refuses every change, and checks go on" {
     }
 
     set_disk_fault(:ok)
-    expect becomes_true(1m, () => send("EXTEND {rig}\n15 0 0\nEND") == "OK")
+    expect becomes_true(1m, () => extend(rig, "15 0 0") == "OK")
   })
 }
 
@@ -961,7 +930,7 @@ test "an extension with nothing new doesn't need the disk" {
     set_disk_fault(:full)
     for _ in 0..2 { expect extend(rig, "10 0 0 / 15 0 0") == "ERR not_saved" }
     expect extend(rig, "10 0 0") == "OK"
-    expect send("EXTEND {rig}\nEND") == "OK"
+    expect extend(rig, "") == "OK"
   })
 }
 
@@ -980,7 +949,7 @@ test "a change whose sync fails isn't said to be unsaved, since it may turn up l
   with_server(() => {
     rig = add("rig drilled 0 0 0 0 0", "10 0 0")
     set_disk_fault(:error)
-    expect send("EXTEND {rig}\n15 0 0\nEND") == "ERR maybe_saved"
+    expect extend(rig, "15 0 0") == "ERR maybe_saved"
   })
 }
 
@@ -996,14 +965,15 @@ fn mend_disk() { main_host().edit_disk(disk => disk.failing_changes.clear()) }
 
 test "an extension isn't confirmed while a change that may have been saved could undo it" {
   with_server(() => {
-    plan = add("plan planned 0 0 0 0.3 2", "0 0 0\n1000 90 90\n2000 90 90")
-    (header, rows) = ("rig drilled -6 1300 0 0.3 2", "200 0 0\n400 0 0\n620 0 0\n650 0 0\n680 0 0")
+    plan = add("plan planned 0 0 0 0.3 2", "0 0 0 / 1000 90 90 / 2000 90 90")
+    (header, rows) =
+      ("rig drilled -6 1300 0 0.3 2", "200 0 0 / 400 0 0 / 620 0 0 / 650 0 0 / 680 0 0")
     rig = add(header, rows)
     conflict = send("CHECK {plan} 5 50")
     expect conflict.contains("APPROACH rig conflict clearance=0.770 ")
 
     break_disk(working: 1)
-    expect send(each("REPLACE {rig} {header}\n200 0 0\n400 0 0\nEND", "REMOVE {rig}"))
+    expect send(each(with_rows("REPLACE {rig} {header}", "200 0 0 / 400 0 0"), "REMOVE {rig}"))
       == "ERR maybe_saved"
     is_mended = each(false, true)
     if is_mended { mend_disk() }
@@ -1021,16 +991,16 @@ test "an extension isn't confirmed while a change that may have been saved could
 
 test "however the disk fails, an earlier change never undoes one that was confirmed" {
   with_server(() => {
-    rig = add("rig drilled 0 0 0 0 0", "10 0 0\n20 0 0")
+    rig = add("rig drilled 0 0 0 0 0", "10 0 0 / 20 0 0")
     requests: List<Text> = [
       "REMOVE {rig}",
-      "REPLACE {rig} rig drilled 0 0 0 0 0\n10 0 0\nEND",
-      "EXTEND {rig}\n30 0 0\nEND",
+      with_rows("REPLACE {rig} rig drilled 0 0 0 0 0", "10 0 0"),
+      with_rows("EXTEND {rig}", "30 0 0"),
 
       // These leave the well as it was.
-      "REPLACE {rig} rig drilled 0 0 0 0 0\n10 0 0\n20 0 0\nEND",
-      "EXTEND {rig} tied\n20 0 0\nEND",
-      "EXTEND {rig}\nEND",
+      with_rows("REPLACE {rig} rig drilled 0 0 0 0 0", "10 0 0 / 20 0 0"),
+      with_rows("EXTEND {rig} tied", "20 0 0"),
+      with_rows("EXTEND {rig}", ""),
     ]
 
     // A sync that fails may still have put the change on the disk.
@@ -1058,8 +1028,8 @@ test "a server that's told it has wells won't start without them, and call every
 
 test "a command with the wrong number of words is told its form" {
   with_server(() => {
-    expect send("EXTEND\n1 0 0\nEND") == "ERR usage EXTEND handle [tied]"
-    expect send("REPLACE a\n1 0 0\nEND")
+    expect send_rows("EXTEND", "1 0 0") == "ERR usage EXTEND handle [tied]"
+    expect send_rows("REPLACE a", "1 0 0")
       == "ERR usage REPLACE handle name drilled|planned north east down radius growth"
     expect send("REMOVE a b") == "ERR usage REMOVE handle"
     expect send("LIST a") == "ERR usage LIST"
@@ -1074,8 +1044,8 @@ test "a connection is closed after five idle minutes, or a minute into a request
     expect write_bytes("idle", "", 10s).is_closed()
 
     expect not write_bytes("slow", "ADD a drilled 0 0 0 0 0\n", 30s).is_closed()
-    expect not write_bytes("slow", "1 0 0\n", 25s).is_closed()
-    expect write_bytes("slow", "2 0 0\n", 10s).is_closed()
+    expect not write_bytes("slow", "1 0 0 / ", 25s).is_closed()
+    expect write_bytes("slow", "2 0 0 / ", 10s).is_closed()
     expect send("LIST") == "OK 0"
   })
 }

@@ -1,9 +1,9 @@
 // Runs generated requests on the real server and on a plain list of wells, and compares the two.
-import server/scenarios { kill, power_loss, start, write_bytes }
+import server/scenarios { kill, power_loss, start }
 import ./geometry
-import ./main
 import ./measure { Measure }
 import ./samples { Leg, Revision, Sketch, convert }
+import ./scenes/client { send, send_rows, with_server }
 import ./state { Kind }
 import ./survey { Row, Survey }
 import ./units
@@ -11,22 +11,18 @@ import ./well_path { Capsule }
 
 with scenarios
 
-fn send(request: Str) -> Text {
-  write_bytes("planner", "{request}\n", 10s).bytes().utf8_lossy().trim_end()
-}
-
 data ModelWell { handle: Text, name: Text, kind: Kind, sketch: Sketch }
 
 fn numbers_text(numbers: [Int]) -> Text { numbers.map(units.format).join(" ") }
 
 fn rows_text(rows: [Row]) -> Text {
-  rows.map(row => "{numbers_text([row.depth, row.inclination, row.azimuth])}\n").join("") + "END"
+  rows.map(row => numbers_text([row.depth, row.inclination, row.azimuth])).join(" / ")
 }
 
-fn upload_text(name: Str, kind: Kind, survey: Survey) -> Text {
+fn upload(command: Str, name: Str, kind: Kind, survey: Survey) -> Text {
   (at, doubt) = (survey.wellhead, survey.uncertainty)
   figures = numbers_text([at.north, at.east, at.down, doubt.at_wellhead, doubt.per_kilometer])
-  "{name} {kind.name} {figures}\n{rows_text(survey.rows)}"
+  send_rows("{command} {name} {kind.name} {figures}", rows_text(survey.rows))
 }
 
 // Tries every pair of capsules, with no envelopes and nothing reused.
@@ -185,13 +181,13 @@ fn picked_rows(survey: Survey, bits: Int) -> List<Row> {
 
 fn extend(well: ModelWell, rows: [Row], is_tied: Bool) -> Text {
   option = if is_tied { " tied" } else { "" }
-  send("EXTEND {well.handle}{option}\n{rows_text(rows)}")
+  client.extend("{well.handle}{option}", rows_text(rows))
 }
 
 fn take_action(edit wells: List<ModelWell>, action: Action) {
   match action {
     :add(name, kind, sketch) => {
-      reply = send("ADD {upload_text(name.name, kind, sketch.survey())}")
+      reply = upload("ADD", name.name, kind, sketch.survey())
       if wells.any(well => well.name == name.name) {
         expect reply == "ERR name_taken"
       } else {
@@ -222,7 +218,7 @@ fn take_action(edit wells: List<ModelWell>, action: Action) {
     :replace(which, name, kind, revision) => if not wells.is_empty() {
       at = which % wells.size
       (handle, sketch) = (wells[at].handle, wells[at].sketch.revised(revision))
-      reply = send("REPLACE {handle} {upload_text(name.name, kind, sketch.survey())}")
+      reply = upload("REPLACE {handle}", name.name, kind, sketch.survey())
       if wells.any(well => well.name == name.name and well.handle != handle) {
         expect reply == "ERR name_taken"
       } else {
@@ -251,7 +247,7 @@ fn take_action(edit wells: List<ModelWell>, action: Action) {
 type Actions = List<Action> where it.size <= 12
 
 test "the server agrees with a plain list of wells" (first: [Sketch; 3], actions: Actions) {
-  scenarios.run(main.main, settings: ["--listen", "127.0.0.1:8090"], () => {
+  with_server(() => {
     var wells = List<ModelWell>()
     for i, sketch in first { take_action(edit wells, :add(Name.all[i], :drilled, sketch)) }
     for action in actions {
