@@ -145,8 +145,6 @@ test "rounding doesn't add up over the most rows" {
   expect_chords_follow_circles(Survey(Wellhead { north: 0, east: 0, down: 0 }, samples.exact, rows))
 }
 
-// Wells that are already saved are ruled out by the envelopes that an earlier release gave them. So
-// if this fails, don't just change the numbers: have the server work out the saved ones again.
 type Turn = Int where 0 <= it <= 179 * degree
 type LegLength = Int where 1 <= it <= 200 * meter
 
@@ -164,6 +162,8 @@ test "a path has no more chords than was reckoned" (sketch: Sketch, length: LegL
   }
 }
 
+// Wells that are already saved are ruled out by the envelopes that an earlier release gave them. So
+// if this fails, don't just change the numbers: have the server work out the saved ones again.
 test "an envelope is what earlier releases saved" {
   doubt = Uncertainty { at_wellhead: 300, per_kilometer: 2345 }
   rows: List<(Int, Int, Int)> = [(333, 20, 200), (900, 95, 310), (1500, 120, 60), (2001, 80, 170)]

@@ -66,7 +66,7 @@ fn expect_check_agrees(wells: [ModelWell], proposal: ModelWell, margin: Int, ran
     == plain_check(wells, proposal, margin, range)
 }
 
-// The ticket's words, for one pair of chords.
+// The factor of two chords, as README.md defines it.
 fn plain_factor(a: Capsule, b: Capsule) -> Int {
   max(geometry.distance(a.chord.segment, b.chord.segment) - 20, 0) * 1000
     / max(a.radius + b.radius, 1)

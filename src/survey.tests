@@ -33,7 +33,7 @@ test "a turn is refused just if it's over 179 degrees, whichever way the well po
   }
 }
 
-// The ticket's words, a row at a time, with the rule that a request's depths strictly increase.
+// README.md's rules for the depths in an EXTEND, applied a row at a time.
 fn plain_extension(saved: [Row], sent: [Row]) -> List<Row> {
   var rows = copy saved
   for i, row in sent {

@@ -116,7 +116,7 @@ test "a full disk refuses every change, and checks go on" {
   })
 }
 
-test "an extension with nothing new doesn't need the disk" {
+test "an extension with nothing new gets OK from a disk that's only full" {
   with_server(() => {
     rig = add("rig drilled 0 0 0 0 0", "10 0 0")
     set_disk_fault(:full)
