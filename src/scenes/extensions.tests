@@ -1,7 +1,7 @@
 // EXTEND, plain and tied.
 import tasks
 import server/scenarios { power_loss, start }
-import ./client { add, extend, race, send, with_rows, with_server }
+import ./client { add, extend, race, send, send_rows, with_rows, with_server }
 
 with scenarios
 
@@ -182,6 +182,24 @@ test "only new rows need a tie-in, and a plain extension's refusals come first" 
     ] {
       expect extend("{rig} {words}", rows) == reply
       expect send("LIST").ends_with(" rig drilled {depth}.000")
+    }
+  })
+}
+
+test "old files are compared with the rows that a replacement left" {
+  with_server(() => {
+    rig = add("rig drilled 0 0 0 0 0", "0 0 0 / 100 0 0")
+    (first_file, second_file) = ("0 0 0 / 100 0 0 / 200 0 0", "200 0 0 / 300 0 0")
+    for (line, rows, reply, depth) in [
+      ("EXTEND {rig} tied", first_file, "OK", 200),
+      ("EXTEND {rig} tied", second_file, "OK", 300),
+      ("REPLACE {rig} rig drilled 0 0 0 0 0", "100 0 0", "OK", 100),
+      ("EXTEND {rig} tied", first_file, "ERR depth_not_increasing row=1", 100),
+      ("EXTEND {rig} tied", second_file, "ERR no_tie_in", 100),
+      ("EXTEND {rig}", second_file, "OK", 300),
+    ] {
+      expect send_rows(line, rows) == reply
+      expect send("LIST") == "OK 1\n{rig} rig drilled {depth}.000"
     }
   })
 }

@@ -55,3 +55,33 @@ test "a SEPARATION builds on the last with its numbers, whatever was asked in be
     }
   })
 }
+
+test "a wider watch or range builds on a narrower one" {
+  with_server(() => {
+    plan = add("plan planned 0 0 0 1 0", "100 0 0")
+    _ = add("a drilled 6.02 0 0 1 0", "100 0 0")
+    _ = add("b drilled 20.02 0 0 1 0", "100 0 0")
+    expect send("SEPARATION {plan} 1.5 5") == """
+      CHECKING plan depth=100.000 neighbors=2 from=0.000
+      FACTOR a near factor=3.000 distance=6.020 depth=5.000 neighbor_depth=5.000 reused=nothing
+      VERDICT clear conflict=0 near=1 distant=1 unchecked=0 from=0.000
+      """
+    expect send("SEPARATION {plan} 1.5 12") == """
+      CHECKING plan depth=100.000 neighbors=2 from=0.000
+      FACTOR a near factor=3.000 distance=6.020 depth=5.000 neighbor_depth=5.000 reused=all
+      FACTOR b near factor=10.000 distance=20.020 depth=5.000 neighbor_depth=5.000 reused=nothing
+      VERDICT clear conflict=0 near=2 distant=0 unchecked=0 from=0.000
+      """
+    expect send("CHECK {plan} 1 10") == """
+      CHECKING plan depth=100.000 neighbors=2
+      APPROACH a near clearance=4.000 distance=6.020 depth=5.000 neighbor_depth=5.000 reused=nothing
+      VERDICT clear conflict=0 near=1 distant=1 unchecked=0
+      """
+    expect send("CHECK {plan} 5 50") == """
+      CHECKING plan depth=100.000 neighbors=2
+      APPROACH a conflict clearance=4.000 distance=6.020 depth=5.000 neighbor_depth=5.000 reused=all
+      APPROACH b near clearance=18.000 distance=20.020 depth=5.000 neighbor_depth=5.000 reused=nothing
+      VERDICT conflict conflict=1 near=1 distant=0 unchecked=0
+      """
+  })
+}

@@ -105,3 +105,21 @@ test "a survey may have 10,000 rows, and even its last is named if it's out of o
     expect send("LIST") == "OK 1\n{a} a drilled 10000.000"
   })
 }
+
+test "a survey with several faults is refused for an unreadable row first, and then for its order" {
+  with_server(() => {
+    upright = List.filled_by(10_001, i => "{i + 1} 0 0")
+    cases: List<(Text, Text)> = [
+      ("200 0 0 / 100 0 0 / 300 181 0", "bad_row row=3 field=inclination"),
+      ("100 180 0 / 50 0 0", "depth_not_increasing row=2"),
+      ("{upright[..10_000].join(" / ")} / 5 0 0", "depth_not_increasing row=10001"),
+
+      // Nothing below row 10,001 is read.
+      ("{upright.join(" / ")} / 5 0 0", "too_many_rows limit=10000"),
+    ]
+    for (rows, reason) in cases {
+      expect send_rows("ADD a drilled 0 0 0 0 0", rows) == "ERR {reason}"
+      expect send("LIST") == "OK 0"
+    }
+  })
+}
