@@ -24,7 +24,7 @@ def add_line(line):
 
 def timed(request):
     started = time.monotonic()
-    return Client().lines(request), time.monotonic() - started
+    return Client().report(request).without_reuse(), time.monotonic() - started
 
 
 def main():
@@ -41,14 +41,14 @@ def main():
             first, first_times[request] = timed(request)
             second, seconds = timed(request)
             print(f"{request}: {first_times[request]:.2f} s, and then {seconds:.2f} s")
-            assert first[-1] == f"VERDICT clear conflict=0 {counts}", first[-1]
+            assert first.verdict == f"VERDICT clear conflict=0 {counts}", first.verdict
             assert second == first and seconds < first_times[request] / 4
 
         assert Client().ask(f"EXTEND {wells[5050]} tied", SURVEY, "20000 60 45", "END") == "OK"
         for request, counts in requests.items():
-            lines, seconds = timed(request)
+            report, seconds = timed(request)
             print(f"{request}: {seconds:.2f} s after an EXTEND")
-            assert lines[-1] == f"VERDICT clear conflict=0 {counts}", lines[-1]
+            assert report.verdict == f"VERDICT clear conflict=0 {counts}", report.verdict
 
 
 if __name__ == "__main__":

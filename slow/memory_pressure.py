@@ -7,21 +7,22 @@ import sys
 from pathlib import Path
 
 sys.path.append(str(Path(__file__).resolve().parents[1] / "test"))
+from fields import any_full_field, fill, upright, verdict
 from harness import MAX_WELLS, Client, new_server
-from memory import any_full_field, fill, upright, verdict
 
 
 def refill():
     """Long wells take the place of short ones, whose memory isn't all freed at once."""
     with new_server(STET_MEMORY="128M"):
-        client, wells = Client(), fill(upright(9000), 20)
+        client, wells = Client(), fill(upright(9000), most=20)
         short = fill(upright(300), first=20)
         for i, handle in enumerate(short):
             if i % 4 > 0:
                 assert client.ask(f"REMOVE {handle}") == "OK"
         wells += fill(upright(9000), first=MAX_WELLS)
         assert len(wells) >= 150, len(wells)
-        assert Client().check(wells[5], 5, 100)[1] == verdict(wells + short[::4], 2, near=6)
+        report = Client().check(wells[5], "5 100")
+        assert report.verdict == verdict(wells + short[::4], conflict=2, near=6)
 
 
 def stalled_check():
@@ -43,4 +44,4 @@ def stalled_check():
 if __name__ == "__main__":
     refill()
     stalled_check()
-    any_full_field("256M", 8)
+    any_full_field(limit="256M", client_count=8)

@@ -7,8 +7,8 @@ from concurrent.futures import ThreadPoolExecutor
 from harness import MAX_ROWS, MAX_WELLS, Client, new_server
 
 
-def clearances(approaches):
-    return [float(approach["clearance"]) for approach in approaches]
+def clearances(report):
+    return [float(approach["clearance"]) for approach in report.approaches]
 
 
 def longest_surveys():
@@ -18,19 +18,20 @@ def longest_surveys():
     rig = client.add("rig drilled 7000000 500100 0 0 1", rows[:-1])
 
     # The wells are parallel and 50 m apart, and each has almost 20 m of uncertainty at its end.
-    [first], verdict = client.check(plan, 5, 100)
+    report = client.check(plan, "5 100")
+    [first] = report.approaches
     assert 10.0 < float(first["clearance"]) < 10.1, first
-    assert verdict.startswith("VERDICT clear"), verdict
+    assert report.verdict.startswith("VERDICT clear"), report.verdict
 
     # 49.98 m is twice the sum of their uncertainties at about 12.5 km.
-    [factor], _ = client.separation(plan, "2 5")
+    [factor] = client.separation(plan, "2 5").approaches
     [stretch] = factor["stretches"]
     assert 12_500 < float(stretch["top"]) < 12_560 and stretch["bottom"] == "20000.000", stretch
     assert stretch["factor"] == factor["factor"] and 1.25 <= float(factor["factor"]) < 1.26, factor
 
     assert client.ask(f"EXTEND {rig}", rows[-1], "END") == "OK"
-    assert client.separation(plan, "2 5")[0] == [factor | {"reused": "upper"}]
-    [second], _ = client.check(plan, 5, 100)
+    assert client.separation(plan, "2 5").approaches == [factor | {"reused": "upper"}]
+    [second] = client.check(plan, "5 100").approaches
     assert second == first | {"reused": "upper"}, second
     assert client.listing(f"PATH {rig}")[-1] == "20000.000 7000000.000 517420.508 10000.000 20.000"
 
@@ -47,7 +48,7 @@ def whole_surveys():
     rows = [f"{i} 60 90" for i in range(2 * MAX_ROWS)]
     plan = client.add("plan planned 0 0 0 0 1", rows[:MAX_ROWS])
     rig = client.add("rig drilled 0 100 0 0 1", rows[:MAX_ROWS // 2])
-    client.check(plan, 5, 100)
+    client.check(plan, "5 100")
     for count, reply, reused in [
         (2 * MAX_ROWS, f"ERR too_many_rows limit={MAX_ROWS}", "all"),
         (MAX_ROWS - 1, "OK", "upper"),
@@ -56,14 +57,14 @@ def whole_surveys():
         (MAX_ROWS + 1, f"ERR too_many_rows limit={MAX_ROWS}", "all"),
     ]:
         assert client.ask(f"EXTEND {rig}", *rows[:count], "END") == reply, count
-        [approach], _ = client.check(plan, 5, 100)
+        [approach] = client.check(plan, "5 100").approaches
         assert approach["reused"] == reused, (count, approach)
     assert client.listing("LIST")[1] == f"{rig} rig drilled 9999.000"
 
 
 def timed(request, handle, verdict):
     started = time.monotonic()
-    assert request(handle)[1].startswith(f"VERDICT {verdict}")
+    assert request(handle).verdict.startswith(f"VERDICT {verdict}")
     return time.monotonic() - started
 
 
@@ -76,8 +77,8 @@ def rechecks():
 
     # The short range and the low watch rule every neighbor out. The others measure all or most.
     for name, request, verdict in [
-        ("short", lambda plan: client.check(plan, 5, 5), "clear"),
-        ("long", lambda plan: client.check(plan, 5, 5000), "clear"),
+        ("short", lambda plan: client.check(plan, "5 5"), "clear"),
+        ("long", lambda plan: client.check(plan, "5 5000"), "clear"),
         ("low", lambda plan: client.separation(plan, "1 1"), "clear"),
         ("high", lambda plan: client.separation(plan, "20 20 1001"), "conflict"),
     ]:
@@ -109,19 +110,20 @@ def add_pad(pad):
 def full_field():
     with ThreadPoolExecutor(50) as pool:
         pads = list(pool.map(add_pad, range(MAX_WELLS // 100)))
-        checks = list(pool.map(lambda i: Client().check(pads[55][i % 5], 5, 100), range(50)))
-    for i, (approaches, verdict) in enumerate(checks):
+        checks = list(pool.map(lambda i: Client().check(pads[55][i % 5], "5 100"), range(50)))
+    for i, report in enumerate(checks):
+        verdict = report.verdict
         assert verdict.startswith("VERDICT conflict") and verdict.endswith("unchecked=0"), verdict
-        assert clearances(approaches) == clearances(checks[i % 5][0])
+        assert clearances(report) == clearances(checks[i % 5])
 
     client = Client()
     assert client.ask("ADD x drilled 0 0 0 0 0", "1 0 0", "END") == "ERR too_many_wells"
     assert len(client.listing("LIST")) == MAX_WELLS
 
     # With this range nothing is ruled out, so it shows that ruling out lost nothing.
-    everything = clearances(client.check(pads[55][0], 5, 100_000)[0])
+    everything = clearances(client.check(pads[55][0], "5 100000"))
     assert len(everything) == MAX_WELLS - 1 and everything == sorted(everything)
-    assert [room for room in everything if room < 100] == clearances(checks[0][0])
+    assert [clearance for clearance in everything if clearance < 100] == clearances(checks[0])
 
 
 def watch_among_many():
@@ -139,13 +141,14 @@ def watch_among_many():
     plans = [client.add(f"plan-{i} planned 404 404 0 0.5 4", ["3000 0 0"]) for i in range(5)]
     check_times, separation_times = [], []
     for plan in plans:
-        check_times.append(timed(lambda h: client.check(h, 5, 100), plan, "conflict"))
+        check_times.append(timed(lambda h: client.check(h, "5 100"), plan, "conflict"))
         separation_times.append(timed(lambda h: client.separation(h, "1.5 5"), plan, "conflict"))
     assert min(separation_times) < 4 * min(check_times), (separation_times, check_times)
 
-    factors, verdict = client.separation(plans[0], "1.5 5")
-    assert len(factors) == len(client.check(plans[0], 5, 100)[0]) > 700
-    assert verdict.endswith("unchecked=0 from=0.000"), verdict
+    report = client.separation(plans[0], "1.5 5")
+    factors = report.approaches
+    assert len(factors) == len(client.check(plans[0], "5 100").approaches) > 700
+    assert report.verdict.endswith("unchecked=0 from=0.000"), report.verdict
     order = [(float(factor["factor"]), factor["name"]) for factor in factors]
     assert order == sorted(order)
 
@@ -155,7 +158,7 @@ def each_kind_of_request(spare, other):
     coil = [f"{2 * i} 90 {i * 179 % 360}" for i in range(MAX_ROWS)]
     client = Client()
     assert len(client.listing("LIST")) > 9000
-    assert client.check(spare, 5, 100)[1].endswith("unchecked=0")
+    assert client.check(spare, "5 100").verdict.endswith("unchecked=0")
     assert client.ask(f"REMOVE {spare}") == "OK"
     handle = client.add("coil planned 0 0 0 0 0", coil[:-1])
     assert client.ask(f"EXTEND {handle}", coil[-1], "END") == "OK"
@@ -167,8 +170,9 @@ def each_kind_of_request(spare, other):
     # The coil comes back to this well on every turn.
     assert client.ask(f"REMOVE {other}") == "OK"
     client.add(f"{other} drilled 1 0 -50 0.05 0", ["100 0 0"])
-    factors, verdict = client.separation(handle, "20 20 1")
-    assert len(factors[0]["stretches"]) > 4000 and "unchecked=0" in verdict, verdict
+    report = client.separation(handle, "20 20 1")
+    assert len(report.approaches[0]["stretches"]) > 4000
+    assert "unchecked=0" in report.verdict, report.verdict
 
 
 def small_machine():
@@ -180,16 +184,16 @@ def small_machine():
 
     client = Client()
     for handle in pads[55][:3]:
-        assert client.check(handle, 5, 100_000)[1].endswith("unchecked=0")
+        assert client.check(handle, "5 100000").verdict.endswith("unchecked=0")
     each_kind_of_request(*pads[0][2:4])
 
     for pad in pads[1:]:
-        assert client.check(pad[0], 5, 100)[1].endswith("unchecked=0")
+        assert client.check(pad[0], "5 100").verdict.endswith("unchecked=0")
     each_kind_of_request(*pads[0][4:6])
 
     for pad in pads[1:]:
         for numbers in ("20 20", "20 20 150"):
-            assert "unchecked=0" in client.separation(pad[0], numbers)[1]
+            assert "unchecked=0" in client.separation(pad[0], numbers).verdict
     each_kind_of_request(*pads[0][6:8])
 
 

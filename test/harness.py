@@ -4,10 +4,26 @@ import socket
 import subprocess
 import tempfile
 from contextlib import contextmanager
+from dataclasses import dataclass, replace
 
 PORT = int(os.environ["PORT"])
 MAX_ROWS = 10_000
 MAX_WELLS = 10_000
+
+
+@dataclass
+class Report:
+    """The reply to a CHECK or a SEPARATION. An approach is a dict of its line's fields."""
+    heading: str
+    approaches: list
+    verdict: str
+
+    def without_reuse(self):
+        return replace(self, approaches=[fields | {"reused": None} for fields in self.approaches])
+
+
+def fields_of(words):
+    return dict(word.split("=") for word in words)
 
 
 class Client:
@@ -32,35 +48,27 @@ class Client:
     def listing(self, request):
         return [self.read() for _ in range(int(self.ask(request)[3:]))]
 
-    def lines(self, request):
-        """Returns the lines of a check's reply, without what it reused."""
-        lines = [self.ask(request)]
-        assert lines[0].startswith("CHECKING "), lines
-        while not lines[-1].startswith("VERDICT "):
-            lines.append(self.read().partition(" reused=")[0])
-        return lines
-
-    def check(self, handle, margin, reach):
-        """Returns the fields of each approach, and the verdict's line."""
-        assert self.ask(f"CHECK {handle} {margin} {reach}").startswith("CHECKING ")
+    def report(self, request):
+        heading = self.ask(request)
+        assert heading.startswith("CHECKING "), heading
+        keywords = ["APPROACH"] if request.startswith("CHECK ") else ["FACTOR", "STRETCH"]
         approaches = []
-        while (line := self.read()).startswith("APPROACH "):
-            approaches.append(dict(word.split("=") for word in line.split()[3:]))
-        return approaches, line
-
-    def separation(self, handle, numbers):
-        """Returns the fields of each factor, with those of its stretches, and the verdict's line."""
-        assert self.ask(f"SEPARATION {handle} {numbers}").startswith("CHECKING ")
-        factors = []
         while not (line := self.read()).startswith("VERDICT "):
             keyword, name, *words = line.split()
-            fields = dict(word.split("=") for word in words if "=" in word)
-            if keyword == "FACTOR":
-                factors.append(fields | {"name": name, "stretches": []})
+            assert keyword in keywords, line
+            if keyword == "STRETCH":
+                assert name == approaches[-1]["name"], line
+                approaches[-1]["stretches"].append(fields_of(words))
             else:
-                assert (keyword, name) == ("STRETCH", factors[-1]["name"]), line
-                factors[-1]["stretches"].append(fields)
-        return factors, line
+                approach = {"name": name, "standing": words[0], "stretches": []}
+                approaches.append(approach | fields_of(words[1:]))
+        return Report(heading, approaches, line)
+
+    def check(self, handle, numbers):
+        return self.report(f"CHECK {handle} {numbers}")
+
+    def separation(self, handle, numbers):
+        return self.report(f"SEPARATION {handle} {numbers}")
 
 
 class Server:
@@ -71,6 +79,13 @@ class Server:
         environment = os.environ | settings
         self.process = subprocess.Popen(self.command, stdout=subprocess.PIPE, env=environment)
         assert self.process.stdout.readline().startswith(b"listening")
+
+    def fail_to_start(self, **settings):
+        """Returns what the server logged before it exited with 1."""
+        environment = os.environ | settings
+        run = subprocess.run(self.command, env=environment, capture_output=True, timeout=30)
+        assert run.returncode == 1 and run.stdout == b"", run
+        return run.stderr.decode()
 
     def stop(self):
         self.process.terminate()
