@@ -21,7 +21,7 @@ def restart(limit, row_count, wells_sent, least_accepted, conflicts):
 
 def lowered_limit():
     with new_server() as server:
-        wells = fill(upright(9000), 1500)
+        wells = fill(upright(9000), most=1500)
         server.stop()
         complaint = server.fail_to_start(STET_MEMORY="128M")
         assert "needs more memory" in complaint, complaint
@@ -32,6 +32,23 @@ def lowered_limit():
             server.start(**settings)
             assert len(Client().listing("LIST")) == 1500
             assert Client().check(wells[5], "5 100").verdict == verdict(wells, conflict=2, near=6)
+
+
+def limit_asked_for():
+    """The limit that a server asks for is enough to serve its wells, though not to add more."""
+    with new_server() as server:
+        wells = fill(upright(9000), most=400)
+        server.stop()
+        complaint = server.fail_to_start(STET_MEMORY="128M")
+        assert "a limit of at least 152M" in complaint, complaint
+
+        server.start(STET_MEMORY="152M")
+        client = Client()
+        report = client.check(wells[5], "5 100")
+        assert report.verdict == "VERDICT conflict conflict=2 near=6 distant=391 unchecked=0"
+        reply = client.ask("ADD w400 drilled 12000 0 0 0.3 2", *upright(9000), "END")
+        assert reply == "ERR not_saved", reply
+        assert client.ask(f"REMOVE {wells[399]}") == "OK"
 
 
 def full_server():
@@ -63,6 +80,7 @@ if __name__ == "__main__":
     restart(limit="256M", row_count=600, wells_sent=MAX_WELLS, least_accepted=5000, conflicts=0)
     restart(limit="512M", row_count=9000, wells_sent=1500, least_accepted=1000, conflicts=2)
     lowered_limit()
+    limit_asked_for()
     full_server()
     any_full_field(limit="32M", client_count=2)
     any_full_field(limit="64M", client_count=4)
