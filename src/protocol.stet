@@ -4,12 +4,13 @@ import ./refusal { Refusal }
 import ./state { Kind }
 import ./survey { Row, Survey, Wellhead }
 import ./uncertainty { Amount, Uncertainty }
-import ./units { Azimuth, Depth, GridCoordinate, Inclination }
-import ./verdict { Criteria, Spacing }
+import ./units { Azimuth, Depth, GridCoordinate, Inclination, kilometer }
+import ./verdict { Criteria }
 
 const max_name_size = 64
 const upload_form = "name drilled|planned north east down radius growth"
 
+type Spacing = Int where 0 <= it <= 100 * kilometer
 type Factor = Int where whole_factor <= it <= 20 * whole_factor
 
 pub data Upload { name: Text, kind: Kind, survey: Frozen<Survey> }
@@ -42,7 +43,7 @@ pub fn parse(line: Str, rows: [Text]) -> Request fails Refusal {
     ["LIST", ..] => fail Refusal.usage("LIST")
     ["PATH", handle] => :path(handle)
     ["PATH", ..] => fail Refusal.usage("PATH handle")
-    ["CHECK", handle, margin, range] => :check(handle, parse_criteria(margin, range))
+    ["CHECK", handle, margin, range] => :check(handle, parse_check(margin, range))
     ["CHECK", ..] => fail Refusal.usage("CHECK handle margin range")
     ["SEPARATION", handle, limit, watch] => :check(handle, parse_separation(limit, watch, "0"))
     ["SEPARATION", handle, limit, watch, from] =>
@@ -52,11 +53,11 @@ pub fn parse(line: Str, rows: [Text]) -> Request fails Refusal {
   }
 }
 
-fn parse_criteria(margin_word: Str, range_word: Str) -> Criteria {
+fn parse_check(margin_word: Str, range_word: Str) -> Criteria {
   margin = parse_spacing(margin_word) else fail Refusal.bad_value("margin")
   range = parse_spacing(range_word) else fail Refusal.bad_value("range")
   if range < margin { fail Refusal.bad_value("range") }
-  Criteria { margin, range }
+  Criteria { measure: :clearance, conflict_below: margin, report_below: range }
 }
 
 fn parse_separation(limit_word: Str, watch_word: Str, from_word: Str) -> Criteria {
@@ -64,7 +65,7 @@ fn parse_separation(limit_word: Str, watch_word: Str, from_word: Str) -> Criteri
   watch = parse_factor(watch_word) else fail Refusal.bad_value("watch")
   if watch < limit { fail Refusal.bad_value("watch") }
   from = parse_depth(from_word) else fail Refusal.bad_value("from")
-  Criteria { measure: :factor(from), margin: limit, range: watch }
+  Criteria { measure: :factor(from), conflict_below: limit, report_below: watch }
 }
 
 fn parse_upload(words: [Str], rows: [Text]) -> Upload {

@@ -29,8 +29,9 @@ pub data Encounter {
   stretches: List<Stretch>,
 }
 
-// Returns a finding for each neighbor. Those within range are passed to `report`, worst first, each
-// as soon as no other neighbor could be worse. If time runs out, the rest keep only their floors.
+// Returns a finding for each neighbor. The conflicts and the near ones are passed to `report`,
+// worst first, each as soon as no other neighbor could be worse. If time runs out, the rest keep
+// only their floors.
 pub fn run<E>(
   proposal: Well,
   neighbors: [Well],
@@ -45,10 +46,12 @@ pub fn run<E>(
     are_true(result, criteria.measure, proposal, neighbors)
   }
 
-  // No counted part of a clear proposal comes within the margin of any part of any neighbor.
+  // No counted part of a clear proposal conflicts with any part of any neighbor.
   claim if succeeds and are_enclosed(proposal, neighbors) and criteria.verdict(result) is :clear {
     every neighbor in neighbors {
-      has_room(criteria.measure, proposal.survey.value, neighbor.survey.value, criteria.margin)
+      has_room(
+        criteria.measure, proposal.survey.value, neighbor.survey.value, criteria.conflict_below,
+      )
     }
   }
 
@@ -57,8 +60,8 @@ pub fn run<E>(
     if are_enclosed(proposal, neighbors) { follows_those_announced(next) }
   }
 
-  // Each one has its neighbor's own score and stretches, and none that was found in range is left
-  // out.
+  // Each one has its neighbor's own score and stretches, and no conflict or near neighbor that was
+  // found is left out.
   claim before announce(next, _) {
     any neighbor in neighbors { next.is_with(proposal, neighbor, criteria) }
   }
@@ -265,7 +268,7 @@ fn examine(
   (compared, stretches) = match ours.measure {
     :clearance => (try reuse.compare(pair, ours.path, theirs.path), List<Stretch>())
     :factor(_) => {
-      profile = try reuse.profile(pair, ours.path, theirs.path, criteria.margin)
+      profile = try reuse.profile(pair, ours.path, theirs.path, criteria.conflict_below)
       (profile.comparison, stretch.find_all(profile.value))
     }
   }
@@ -302,7 +305,8 @@ spec fn Encounter.is_with(self, proposal: Well, neighbor: Well, criteria: Criter
     and is_least_score(criteria.measure, proposal.survey.value, neighbor.survey.value, @score)
     and if criteria.measure is :factor(_) {
       has_stretches(
-        criteria.measure, proposal.survey.value, neighbor.survey.value, criteria.margin, @stretches,
+        criteria.measure, proposal.survey.value, neighbor.survey.value, criteria.conflict_below,
+        @stretches,
       )
     } else {
       @stretches.is_empty()
@@ -334,7 +338,7 @@ spec fn follows_those_announced(next: Encounter) -> Bool {
   }
 }
 
-// Whether each neighbor that was measured within range has been announced, or is still waiting.
+// Whether each conflict and each near neighbor has been announced, or is still waiting.
 spec fn are_reported(
   findings: [Finding],
   neighbors: [Well],
@@ -342,7 +346,7 @@ spec fn are_reported(
   waiting: [Encounter],
 ) -> Bool {
   findings.size == neighbors.size and every i, finding in findings {
-    if finding is :measured(room) and room < criteria.range {
+    if finding is :measured(room) and room < criteria.report_below {
       was_announced(neighbors[i].name, room)
         or any next in waiting { next.neighbor == neighbors[i].name and next.score == room }
     }

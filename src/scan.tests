@@ -43,20 +43,22 @@ type Field = List<Sketch> where it.size <= 14
 test "a scan reports every neighbor in range, worst first" (
   plan: Sketch,
   field: Field,
-  margin: u8,
+  threshold: u8,
   beyond: u16,
   from: u16,
 ) {
   measure = each(Measure.clearance, Measure.factor(from % 60_000))
   proposal = well("plan", plan.survey())
   neighbors = List.filled_by(field.size, i => well("w{i}", field[i].survey()))
-  criteria = Criteria { measure, margin: Int(margin) * 20, range: Int(margin) * 20 + beyond }
+  conflict_below = Int(threshold) * 20
+  criteria = Criteria { measure, conflict_below, report_below: conflict_below + beyond }
   expected =
     neighbors.map(neighbor => (least_by_every_pair(proposal, neighbor, measure), neighbor.name))
 
   (reported, verdict) = scan(proposal, neighbors, criteria)
-  expect reported == expected.filter(each => each.0 < criteria.range).sorted()
-  expect verdict == if expected.all(each => each.0 >= criteria.margin) { :clear } else { :conflict }
+  expect reported == expected.filter(each => each.0 < criteria.report_below).sorted()
+  expect verdict
+    == if expected.all(each => each.0 >= criteria.conflict_below) { :clear } else { :conflict }
 }
 
 test "the worst neighbor comes first even if many others looked likelier" {
@@ -64,8 +66,11 @@ test "the worst neighbor comes first even if many others looked likelier" {
   slant: List<(Int, Int, Int)> = [(0, 45, 45), (500, 45, 45)]
   neighbors = List.filled_by(9, i => well("slant-{i}", survey_at(20 + i, 0, slant)))
     + [well("short", survey_at(-3, 0, [(10, 0, 0)]))]
-  (reported, _) =
-    scan(well("plan", survey_at(0, 0, slant)), neighbors, Criteria { margin: 0, range: 99 * meter })
+  (reported, _) = scan(well("plan", survey_at(0, 0, slant)), neighbors, Criteria {
+    conflict_below: 0,
+    report_below: 99 * meter,
+  })
+
   expect reported.size == 10 and reported.is_sorted()
   expect reported[0] == (2980, "short")
 }
@@ -73,9 +78,15 @@ test "the worst neighbor comes first even if many others looked likelier" {
 // Returns each reported clearance, with the wells that had been converted by then.
 fn work_before_reports(proposal: Well, neighbors: [Well]) -> List<(Int, List<Text>)> {
   var reports = List<(Int, List<Text>)>()
-  _ = run(proposal, neighbors, Criteria { margin: 0, range: 9000 * meter }, 30s, found => {
-    reports.push((found.score, Recent.keep_conversion.calls.map(call => "{call.args.name}")))
-  })
+  _ = run(
+    proposal,
+    neighbors,
+    Criteria { conflict_below: 0, report_below: 9000 * meter },
+    30s,
+    found => {
+      reports.push((found.score, Recent.keep_conversion.calls.map(call => "{call.args.name}")))
+    },
+  )
 
   reports
 }
@@ -89,7 +100,7 @@ test "a collision is reported before the far end of the range is worked on" {
 
 test "wells that are only near the uncounted part aren't worked on" {
   neighbors = List.filled_by(9, i => well("w{i}", survey_at(i, 0, [(100, 0, 0)])))
-  criteria = Criteria { measure: :factor(500 * meter), margin: 1500, range: 5000 }
+  criteria = Criteria { measure: :factor(500 * meter), conflict_below: 1500, report_below: 5000 }
   expect scan(well("plan", survey_at(0, 0, [(1000, 0, 0)])), neighbors, criteria) == ([], :clear)
   expect Recent.keep_conversion.calls.size == 1
 }
@@ -103,7 +114,8 @@ test "a repeated check that reports nobody converts no neighbor again" {
   proposal = well("plan", long_slant(0))
   neighbors = List.filled_by(20, i => well("w{i}", long_slant(100 + i)))
   for _ in 0..2 {
-    expect scan(proposal, neighbors, Criteria { margin: meter, range: meter }) == ([], :clear)
+    expect scan(proposal, neighbors, Criteria { conflict_below: meter, report_below: meter })
+      == ([], :clear)
     expect Recent.keep_conversion.calls.count(call => call.args.name != "plan") == 20
   }
 }
@@ -111,7 +123,7 @@ test "a repeated check that reports nobody converts no neighbor again" {
 test "floors are dropped once the outdated surveys that they may hold fill the cache" {
   Recent.keep_within(1_000_000, 1_000_000)
   (proposal, neighbor) = (well("plan", long_slant(0)), well("w", long_slant(100)))
-  criteria = Criteria { margin: meter, range: meter }
+  criteria = Criteria { conflict_below: meter, report_below: meter }
   expect scan(proposal, [neighbor], criteria) == ([], :clear)
 
   (changes, is_kept) = each((7, true), (8, false))
@@ -161,8 +173,8 @@ test "however long the wells are, a repeat does no work on a neighbor that it ru
 
   criteria = Criteria {
     measure: each(Measure.clearance, Measure.factor(0)),
-    margin: 1000,
-    range: 1000,
+    conflict_below: 1000,
+    report_below: 1000,
   }
 
   first = scan(wells[0], wells[1..], criteria)
@@ -186,7 +198,7 @@ fn expect_worst_first(slots: [(Step, Step)]) {
     (10, 0, 0),
   ])))
   expected = neighbors.map(neighbor => (least_by_every_pair(proposal, neighbor), neighbor.name))
-  (reported, _) = scan(proposal, neighbors, Criteria { margin: 0, range: 9 * meter })
+  (reported, _) = scan(proposal, neighbors, Criteria { conflict_below: 0, report_below: 9 * meter })
   expect reported == expected.sorted()
 }
 
@@ -199,7 +211,7 @@ test "a pad full of ties is reported in one order" (slots: Pad) { expect_worst_f
 test "a scan that runs out of time isn't clear, though all that it measured was" {
   neighbors = List.filled_by(9, i => well("w{i}", survey_at(50 - i, 0, [(100, 0, 0)])))
   proposal = well("plan", survey_at(0, 0, [(100, 0, 0)]))
-  criteria = Criteria { margin: meter, range: 99 * meter }
+  criteria = Criteria { conflict_below: meter, report_below: 99 * meter }
   expect scan(proposal, neighbors, criteria, time_limit: 0s) == ([], :unfinished)
 
   // The first reports come before the other neighbors are measured, so a slow reader uses up the

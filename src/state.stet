@@ -104,12 +104,12 @@ pub fn State.neighbors_of(self, handle: Str) -> List<Well> {
   })
 }
 
-// Whether no counted part of this well comes within the margin of any part of any other that's
+// Whether no counted part of this well scores below `least` with any part of any other that's
 // drilled.
-pub spec fn State.is_safe_to_drill(self, handle: Str, measure: Measure, margin: Int) -> Bool {
+pub spec fn State.is_safe_to_drill(self, handle: Str, measure: Measure, least: Int) -> Bool {
   @wells.row(handle) is some(proposal) and every other: Text {
     if @wells.row(other) is some(well) and other != handle and well.kind is :drilled {
-      has_room(measure, proposal.survey.value, well.survey.value, margin)
+      has_room(measure, proposal.survey.value, well.survey.value, least)
     }
   }
 }

@@ -117,7 +117,7 @@ fn send_check(edit connection: Connection, handle: Str, criteria: Criteria) {
     if replies.says_clear(line) {
       any saved_state.Database<State>.state(_) returned state {
         if state.is_valid() {
-          state.is_safe_to_drill(handle, criteria.measure, criteria.margin)
+          state.is_safe_to_drill(handle, criteria.measure, criteria.conflict_below)
         }
       }
     }

@@ -2,14 +2,11 @@
 import ./measure { Measure }
 import ./room { has_room, is_least_score }
 import ./survey { Survey }
-import ./units { kilometer }
 
-pub type Spacing = Int where 0 <= it <= 100 * kilometer
-
-// A score below the margin is a conflict, and one below the range is reported. For a factor, those
-// are its limit and its watch.
-pub data Criteria { measure: Measure = :clearance, margin: Spacing, range: Spacing }
-  where margin <= range
+// For a CHECK, the two scores are its margin and its range. For a SEPARATION, they're its limit and
+// its watch.
+pub data Criteria { measure: Measure = :clearance, conflict_below: Int, report_below: Int }
+  where conflict_below <= report_below
 
 // What's known about a neighbor's score.
 pub type Finding = at_least(Int) | measured(Int)
@@ -18,9 +15,9 @@ pub type Standing = conflict | near | distant | unchecked
 
 pub fn Criteria.standing(self, finding: Finding) -> Standing {
   match finding {
-    :measured(room) if room < @margin => :conflict
-    :measured(room) if room < @range => :near
-    :at_least(floor) if floor < @range => :unchecked
+    :measured(room) if room < @conflict_below => :conflict
+    :measured(room) if room < @report_below => :near
+    :at_least(floor) if floor < @report_below => :unchecked
     :measured(_) | :at_least(_) => :distant
   }
 }
@@ -28,17 +25,17 @@ pub fn Criteria.standing(self, finding: Finding) -> Standing {
 pub type Verdict = clear | conflict | unfinished
 
 pub fn Criteria.verdict(self, findings: [Finding]) -> Verdict {
-  // It's clear exactly when every neighbor was measured and has room, or was ruled out by distance.
+  // It's clear exactly when every neighbor was measured and passed, or was ruled out by distance.
   claim (result is :clear) == every finding in findings {
     match finding {
-      :measured(room) => room >= @margin
-      :at_least(floor) => floor >= @range
+      :measured(room) => room >= @conflict_below
+      :at_least(floor) => floor >= @report_below
     }
   }
 
   // A conflict that was found is reported, even if the check didn't finish.
   claim (result is :conflict)
-    == any finding in findings { finding is :measured(room) and room < @margin }
+    == any finding in findings { finding is :measured(room) and room < @conflict_below }
 
   if findings.any(finding => @standing(finding) is :conflict) { return :conflict }
   if findings.any(finding => @standing(finding) is :unchecked) { return :unfinished }
@@ -59,7 +56,7 @@ pub spec fn Finding.is_true_of(self, measure: Measure, proposal: Survey, neighbo
 }
 
 test "a clearance right on the margin is enough, and so is a floor right on the range" {
-  criteria = Criteria { margin: 10, range: 50 }
+  criteria = Criteria { conflict_below: 10, report_below: 50 }
   expect criteria.verdict([]) == :clear
   expect criteria.verdict([:measured(10), :at_least(50)]) == :clear
   expect criteria.verdict([:measured(10), :at_least(49)]) == :unfinished

@@ -67,7 +67,7 @@ spec fn Scan.has_reached(self, findings: [Finding], waiting: [Encounter]) -> Boo
   findings.size == @neighbors.size
     and is_heap(waiting, is_worse)
     and (every next in waiting {
-      next.score < @criteria.range
+      next.score < @criteria.report_below
         and any neighbor in @neighbors { next.is_with(@proposal, neighbor, @criteria) }
     })
     and (not are_floors(@findings) or are_reported(findings, @neighbors, @criteria, waiting))
