@@ -101,7 +101,7 @@ fn supersede(handle: Str, apply: pure fn(edit State) fails Refusal uses nothing)
 }
 
 fn convert(upload: Upload) -> Converted {
-  memory.with_room_to_save(footprint.of_path(upload.survey.value), () => {
+  memory.with_share_to_save(footprint.of_path(upload.survey.value), () => {
     conversion = reuse.convert(upload.name, upload.survey) else fail Refusal.busy
     Converted(upload.name, upload.kind, upload.survey, conversion.path.value)
   })

@@ -3,7 +3,7 @@
 import ./conversion { Conversion, capsules_of }
 import ./counted { Counted, counted_capsules }
 import ./measure { Measure }
-import ./room { has_room }
+import ./scoring { scores_at_least }
 import ./search { Settled }
 import ./survey { Survey }
 
@@ -14,13 +14,15 @@ pub type Floor {
   capsule_counts: Settled,
   pub readonly least: Int,
 }
-  claim has_room(@measure, @proposal.value, @neighbor.value, @least)
+  claim scores_at_least(@measure, @proposal.value, @neighbor.value, @least)
   claim @capsule_counts.ours == counted_capsules(@measure, @proposal.value).size
   claim @capsule_counts.theirs == capsules_of(@neighbor.value).size
 
 // If the surveys only add rows to those of `earlier`, it looks only at the new sections.
 pub fn Floor.new(proposal: Counted, neighbor: Conversion, earlier: Floor? = none) -> Floor {
-  claim has_room(proposal.measure, proposal.survey.value, neighbor.survey.value, result.least)
+  claim scores_at_least(
+    proposal.measure, proposal.survey.value, neighbor.survey.value, result.least,
+  )
 
   (measure, ours, theirs) = (proposal.measure, proposal.path, neighbor.path)
   least = if earlier is some(source)
@@ -41,7 +43,7 @@ pub fn Floor.new(proposal: Counted, neighbor: Conversion, earlier: Floor? = none
 // If this is about the same surveys, returns a floor that holds these copies of them.
 pub fn Floor.renewed(self, proposal: Counted, neighbor: Frozen<Survey>) -> Floor? {
   claim if result is some(same) {
-    has_room(proposal.measure, proposal.survey.value, neighbor.value, same.least)
+    scores_at_least(proposal.measure, proposal.survey.value, neighbor.value, same.least)
   }
 
   if @measure != proposal.measure or @proposal != proposal.survey or @neighbor != neighbor {

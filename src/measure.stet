@@ -46,9 +46,9 @@ pub fn Measure.envelope_floor(self, a: Envelope, b: Envelope) -> Int {
 fn Measure.score(self, distance: Int, radii: Int) -> Int {
   claim result == @score_at(distance, radii)
 
-  room = distance - 2 * chord_error
+  gap = distance - 2 * chord_error
   match self {
-    :clearance => room - radii
-    :factor(_) => max(room, 0) * whole_factor / max(radii, 1)
+    :clearance => gap - radii
+    :factor(_) => max(gap, 0) * whole_factor / max(radii, 1)
   }
 }

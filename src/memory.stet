@@ -69,7 +69,7 @@ pub fn for_check(state: State, handle: Str) -> Size {
 
 // Waits until the other requests leave room for this one. What the wells and the largest request
 // don't need is shared between the caches and further requests.
-pub fn with_room<T, E>(size_in: fn(State) -> Size fails Refusal, work: fn() -> T fails E) -> T
+pub fn with_share<T, E>(size_in: fn(State) -> Size fails Refusal, work: fn() -> T fails E) -> T
     fails E | Refusal {
   loop {
     bytes = size_in(database.state().value)
@@ -90,11 +90,11 @@ pub fn with_room<T, E>(size_in: fn(State) -> Size fails Refusal, work: fn() -> T
 
 // For converting a survey that's to be saved. It also waits for memory that's really free, since
 // the store holds on to old surveys while it rewrites its log.
-pub fn with_room_to_save<T, E>(bytes: Size, work: fn() -> T fails E) -> T fails E | Refusal {
+pub fn with_share_to_save<T, E>(bytes: Size, work: fn() -> T fails E) -> T fails E | Refusal {
   if not needs_with(bytes).are_met_by(limit()) { fail Refusal.memory_full }
   deadline = Clock.monotonic() + max_wait_to_save
   loop {
-    outcome = with_room(
+    outcome = with_share(
       _ => bytes,
       () => if needs_with(bytes).measured_spare() < 0 { none } else { some(work()) },
     )

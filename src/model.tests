@@ -38,25 +38,25 @@ fn plain_clearance(proposal: ModelWell, neighbor: ModelWell) -> Int {
 
 // Leaves out all of an approach that comes after its clearance.
 fn plain_check(wells: [ModelWell], proposal: ModelWell, margin: Int, range: Int) -> List<Text> {
-  rooms = wells
+  clearances = wells
     .filter(well => well.kind is :drilled and well.name != proposal.name)
     .map(well => (plain_clearance(proposal, well), well.name))
     .sorted()
   depth = units.format(proposal.sketch.survey().total_depth())
-  var lines: List<Text> = ["CHECKING {proposal.name} depth={depth} neighbors={rooms.size}"]
+  var lines: List<Text> = ["CHECKING {proposal.name} depth={depth} neighbors={clearances.size}"]
   var conflicts = 0, near = 0
-  for (room, name) in rooms {
-    if room < margin {
+  for (clearance, name) in clearances {
+    if clearance < margin {
       conflicts += 1
-      lines.push("APPROACH {name} conflict clearance={units.format(room)}")
-    } else if room < range {
+      lines.push("APPROACH {name} conflict clearance={units.format(clearance)}")
+    } else if clearance < range {
       near += 1
-      lines.push("APPROACH {name} near clearance={units.format(room)}")
+      lines.push("APPROACH {name} near clearance={units.format(clearance)}")
     }
   }
 
   verdict = if conflicts > 0 { "conflict" } else { "clear" }
-  distant = rooms.size - conflicts - near
+  distant = clearances.size - conflicts - near
   lines + ["VERDICT {verdict} conflict={conflicts} near={near} distant={distant} unchecked=0"]
 }
 

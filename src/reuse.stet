@@ -13,7 +13,7 @@ import ./floor { Floor }
 import ./footprint
 import ./measure { Measure }
 import ./profile { Profile }
-import ./room { has_room }
+import ./scoring { scores_at_least }
 import ./search { is_closest }
 import ./survey { Survey }
 import ./well_path { WellPath }
@@ -151,7 +151,7 @@ pub fn convert(name: Str, survey: Frozen<Survey>) -> Frozen<Conversion>? {
 // The neighbor is only converted if one of the two has changed.
 pub fn floor_between(pair: Pair, proposal: Counted, neighbor: Frozen<Survey>) -> Int? {
   claim if result is some(least) {
-    has_room(proposal.measure, proposal.survey.value, neighbor.value, least)
+    scores_at_least(proposal.measure, proposal.survey.value, neighbor.value, least)
   }
 
   earlier = Recent.floor(pair)

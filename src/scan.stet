@@ -8,7 +8,7 @@ import ./counted { Counted }
 import ./geometry
 import ./measure { Measure }
 import ./reuse { Pair }
-import ./room { has_room, has_stretches, is_least_score }
+import ./scoring { scores_at_least, has_stretches, is_least_score }
 import ./state { Well }
 import ./stretch { Stretch }
 import ./verdict { Criteria, Finding }
@@ -49,7 +49,7 @@ pub fn run<E>(
   // No counted part of a clear proposal conflicts with any part of any neighbor.
   claim if succeeds and are_enclosed(proposal, neighbors) and criteria.verdict(result) is :clear {
     every neighbor in neighbors {
-      has_room(
+      scores_at_least(
         criteria.measure, proposal.survey.value, neighbor.survey.value, criteria.conflict_below,
       )
     }
@@ -91,7 +91,7 @@ fn floors(
     are_true(result, measure, proposal, neighbors)
   }
 
-  proof envelopes_leave_room(measure, proposal, envelope, neighbors)
+  proof envelope_floors_hold(measure, proposal, envelope, neighbors)
   neighbors.map(neighbor => Finding.at_least(measure.envelope_floor(envelope, neighbor.envelope)))
 }
 
@@ -316,7 +316,7 @@ spec fn Encounter.is_with(self, proposal: Well, neighbor: Well, criteria: Criter
 spec fn Progress.is_true_of(self, proposal: Well, neighbor: Well, criteria: Criteria) -> Bool {
   match self {
     :tightened(floor) =>
-      has_room(criteria.measure, proposal.survey.value, neighbor.survey.value, floor)
+      scores_at_least(criteria.measure, proposal.survey.value, neighbor.survey.value, floor)
     :measured(encounter) => encounter.is_with(proposal, neighbor, criteria)
   }
 }
@@ -346,13 +346,13 @@ spec fn are_reported(
   waiting: [Encounter],
 ) -> Bool {
   findings.size == neighbors.size and every i, finding in findings {
-    if finding is :measured(room) and room < criteria.report_below {
-      was_announced(neighbors[i].name, room)
-        or any next in waiting { next.neighbor == neighbors[i].name and next.score == room }
+    if finding is :measured(score) and score < criteria.report_below {
+      was_announced(neighbors[i].name, score)
+        or any next in waiting { next.neighbor == neighbors[i].name and next.score == score }
     }
   }
 }
 
-spec fn was_announced(name: Str, room: Int) -> Bool {
-  any announce(sent, _) returned _ { sent.neighbor == name and sent.score == room }
+spec fn was_announced(name: Str, score: Int) -> Bool {
+  any announce(sent, _) returned _ { sent.neighbor == name and sent.score == score }
 }

@@ -93,8 +93,9 @@ fn work_before_reports(proposal: Well, neighbors: [Well]) -> List<(Int, List<Tex
 
 test "a collision is reported before the far end of the range is worked on" {
   neighbors = List.filled_by(50, i => well("w{i}", survey_at(100 * i, 0, [(10, 0, 0)])))
-  (room, converted) = work_before_reports(well("plan", survey_at(0, 0, [(10, 0, 0)])), neighbors)[0]
-  expect room < 0 and converted.has("w0")
+  (clearance, converted) =
+    work_before_reports(well("plan", survey_at(0, 0, [(10, 0, 0)])), neighbors)[0]
+  expect clearance < 0 and converted.has("w0")
   expect not converted.has("w49")
 }
 
@@ -110,7 +111,7 @@ fn long_slant(north: Int) -> Survey {
 }
 
 test "a repeated check that reports nobody converts no neighbor again" {
-  Recent.keep_within(1_000_000, 1_000_000)  // A cache then has room for two of these paths.
+  Recent.keep_within(1_000_000, 1_000_000)  // A cache then holds two of these paths.
   proposal = well("plan", long_slant(0))
   neighbors = List.filled_by(20, i => well("w{i}", long_slant(100 + i)))
   for _ in 0..2 {
@@ -149,10 +150,10 @@ test "an approach waits for few neighbors that couldn't be worse" (
   expect reports.map(report => report.0)
     == neighbors.map(neighbor => least_by_every_pair(proposal, neighbor)).sorted()
 
-  for (room, converted) in reports {
+  for (clearance, converted) in reports {
     needless = neighbors.count(neighbor => {
       converted.has(neighbor.name)
-        and Measure.clearance.envelope_floor(proposal.envelope, neighbor.envelope) > room
+        and Measure.clearance.envelope_floor(proposal.envelope, neighbor.envelope) > clearance
     })
 
     expect needless < 8

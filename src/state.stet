@@ -5,7 +5,7 @@ import ./conversion { capsules_of, is_path_of }
 import ./footprint
 import ./measure { Measure }
 import ./refusal { Refusal }
-import ./room { has_room }
+import ./scoring { scores_at_least }
 import ./survey { Survey }
 import ./well_path { Envelope, WellPath }
 
@@ -109,7 +109,7 @@ pub fn State.neighbors_of(self, handle: Str) -> List<Well> {
 pub spec fn State.is_safe_to_drill(self, handle: Str, measure: Measure, least: Int) -> Bool {
   @wells.row(handle) is some(proposal) and every other: Text {
     if @wells.row(other) is some(well) and other != handle and well.kind is :drilled {
-      has_room(measure, proposal.survey.value, well.survey.value, least)
+      scores_at_least(measure, proposal.survey.value, well.survey.value, least)
     }
   }
 }

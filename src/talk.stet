@@ -97,14 +97,14 @@ fn respond(edit connection: Connection, request: Request) {
       edits.remove_well(handle)
       connection.send("OK\n")
     }
-    :list => memory.with_room(memory.for_listing, () => {
+    :list => memory.with_share(memory.for_listing, () => {
       connection.send(replies.listing(database.state().all_wells()))
     })
-    :path(handle) => memory.with_room(
+    :path(handle) => memory.with_share(
       state => memory.for_path(state, handle),
       () => send_path(edit connection, handle),
     )
-    :check(handle, criteria) => memory.with_room(
+    :check(handle, criteria) => memory.with_share(
       state => memory.for_check(state, handle),
       () => send_check(edit connection, handle, criteria),
     )

@@ -1,6 +1,6 @@
 // Decides whether a proposal is clear, from what a check has learned about each neighbor.
 import ./measure { Measure }
-import ./room { has_room, is_least_score }
+import ./scoring { scores_at_least, is_least_score }
 import ./survey { Survey }
 
 // For a CHECK, the two scores are its margin and its range. For a SEPARATION, they're its limit and
@@ -15,8 +15,8 @@ pub type Standing = conflict | near | distant | unchecked
 
 pub fn Criteria.standing(self, finding: Finding) -> Standing {
   match finding {
-    :measured(room) if room < @conflict_below => :conflict
-    :measured(room) if room < @report_below => :near
+    :measured(score) if score < @conflict_below => :conflict
+    :measured(score) if score < @report_below => :near
     :at_least(floor) if floor < @report_below => :unchecked
     :measured(_) | :at_least(_) => :distant
   }
@@ -28,14 +28,14 @@ pub fn Criteria.verdict(self, findings: [Finding]) -> Verdict {
   // It's clear exactly when every neighbor was measured and passed, or was ruled out by distance.
   claim (result is :clear) == every finding in findings {
     match finding {
-      :measured(room) => room >= @conflict_below
+      :measured(score) => score >= @conflict_below
       :at_least(floor) => floor >= @report_below
     }
   }
 
   // A conflict that was found is reported, even if the check didn't finish.
   claim (result is :conflict)
-    == any finding in findings { finding is :measured(room) and room < @conflict_below }
+    == any finding in findings { finding is :measured(score) and score < @conflict_below }
 
   if findings.any(finding => @standing(finding) is :conflict) { return :conflict }
   if findings.any(finding => @standing(finding) is :unchecked) { return :unfinished }
@@ -50,8 +50,8 @@ pub fn Finding.floor(self) -> Int {
 
 pub spec fn Finding.is_true_of(self, measure: Measure, proposal: Survey, neighbor: Survey) -> Bool {
   match self {
-    :at_least(floor) => has_room(measure, proposal, neighbor, floor)
-    :measured(room) => is_least_score(measure, proposal, neighbor, room)
+    :at_least(floor) => scores_at_least(measure, proposal, neighbor, floor)
+    :measured(score) => is_least_score(measure, proposal, neighbor, score)
   }
 }
 

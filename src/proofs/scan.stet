@@ -1,7 +1,7 @@
 part of scan
 
 // It's safe to rule a neighbor out by its envelope alone.
-proof fn envelopes_leave_room(
+proof fn envelope_floors_hold(
   measure: Measure,
   proposal: Well,
   envelope: Envelope,
@@ -9,7 +9,7 @@ proof fn envelopes_leave_room(
 ) {
   claim every neighbor in neighbors {
     if encloses_counted(envelope, measure, proposal) and neighbor.is_enclosed() {
-      has_room(
+      scores_at_least(
         measure,
         proposal.survey.value,
         neighbor.survey.value,
@@ -17,11 +17,11 @@ proof fn envelopes_leave_room(
       )
     }
   } by {
-    envelope_leaves_room(measure, proposal, envelope, neighbor)
+    envelope_floor_holds(measure, proposal, envelope, neighbor)
   }
 }
 
-proof fn envelope_leaves_room(
+proof fn envelope_floor_holds(
   measure: Measure,
   proposal: Well,
   envelope: Envelope,
@@ -31,7 +31,7 @@ proof fn envelope_leaves_room(
 
   spec floor = measure.envelope_floor(envelope, neighbor.envelope)
 
-  claim has_room(measure, proposal.survey.value, neighbor.survey.value, floor)
+  claim scores_at_least(measure, proposal.survey.value, neighbor.survey.value, floor)
 
   prove every a in counted.counted_capsules(measure, proposal.survey.value) {
     every b in conversion.capsules_of(neighbor.survey.value) { measure.between(a, b) >= floor }
@@ -81,7 +81,7 @@ spec fn Scan.is_queue(self, queue: [Suspect]) -> Bool {
   is_heap(queue, is_likelier) and every suspect in queue {
     suspect.index < @neighbors.size
       and if @is_sound() {
-        has_room(
+        scores_at_least(
           @criteria.measure,
           @proposal.survey.value,
           @neighbors[suspect.index].survey.value,

@@ -1,4 +1,4 @@
-part of room
+part of scoring
 
 proof fn scores_only_fall(measure: Measure, sure: (Survey, Survey), unsure: (Survey, Survey)) {
   require is_no_surer(unsure.0, sure.0), is_no_surer(unsure.1, sure.1)

@@ -1,8 +1,8 @@
-// The room between two surveys, as claims speak of it. Nothing here runs, so it has no shortcuts:
+// The score of two surveys, as claims speak of it. Nothing here runs, so it has no shortcuts:
 // it takes every pair of counted capsules, with no envelopes and no cache.
 import ./conversion { capsules_of }
 
-part proofs/room
+part proofs/scoring
 
 import ./counted { counted_capsules }
 import ./geometry
@@ -13,7 +13,12 @@ import ./uncertainty
 import ./units { Depth }
 import ./well_path { Capsule, chord_error }
 
-pub spec fn has_room(measure: Measure, proposal: Survey, neighbor: Survey, least: Int) -> Bool {
+pub spec fn scores_at_least(
+  measure: Measure,
+  proposal: Survey,
+  neighbor: Survey,
+  least: Int,
+) -> Bool {
   opaque
 
   every ours in counted_capsules(measure, proposal) {
@@ -29,9 +34,10 @@ pub spec fn is_least_score(
 ) -> Bool {
   opaque
 
-  has_room(measure, proposal, neighbor, score) and any ours in counted_capsules(measure, proposal) {
-    any theirs in capsules_of(neighbor) { measure.between(ours, theirs) == score }
-  }
+  scores_at_least(measure, proposal, neighbor, score)
+    and any ours in counted_capsules(measure, proposal) {
+      any theirs in capsules_of(neighbor) { measure.between(ours, theirs) == score }
+    }
 }
 
 pub spec fn has_stretches(
@@ -50,9 +56,9 @@ pub spec fn has_stretches(
   )
 }
 
-// The room is really there. Any point of one well's chords is far enough from any point of the
+// A clearance is really there. Any point of one well's chords is far enough from any point of the
 // other's to fit it in, along with both uncertainties and both curves.
-pub proof fn room_is_real(
+pub proof fn clearance_is_real(
   proposal: Survey,
   neighbor: Survey,
   least: Size,
@@ -62,7 +68,7 @@ pub proof fn room_is_real(
   on_theirs: Int,
   steps: Int,
 ) {
-  require has_room(:clearance, proposal, neighbor, least)
+  require scores_at_least(:clearance, proposal, neighbor, least)
   require capsules_of(proposal).has(ours), capsules_of(neighbor).has(theirs)
   require 0 <= on_ours <= steps, 0 <= on_theirs <= steps
 
@@ -92,7 +98,7 @@ pub proof fn factor_is_real(
   on_theirs: Int,
   steps: Int,
 ) {
-  require has_room(:factor(from), proposal, neighbor, factor), factor > 0
+  require scores_at_least(:factor(from), proposal, neighbor, factor), factor > 0
   require capsules_of(proposal).has(ours), ours.chord.bottom > from
   require capsules_of(neighbor).has(theirs)
   require 0 <= on_ours <= steps, 0 <= on_theirs <= steps
@@ -116,18 +122,18 @@ spec fn is_no_surer(more: Survey, less: Survey) -> Bool {
 }
 
 // Greater uncertainty, in either survey or both, never improves their clearance or factor.
-pub proof fn less_sure_surveys_have_no_more_room(
+pub proof fn less_sure_surveys_score_no_higher(
   measure: Measure,
   sure: (Survey, Survey),
   unsure: (Survey, Survey),
-  sure_room: Int,
-  unsure_room: Int,
+  sure_score: Int,
+  unsure_score: Int,
 ) {
   require is_no_surer(unsure.0, sure.0), is_no_surer(unsure.1, sure.1)
-  require is_least_score(measure, sure.0, sure.1, sure_room),
-    is_least_score(measure, unsure.0, unsure.1, unsure_room)
+  require is_least_score(measure, sure.0, sure.1, sure_score),
+    is_least_score(measure, unsure.0, unsure.1, unsure_score)
 
-  claim unsure_room <= sure_room
+  claim unsure_score <= sure_score
 
   scores_only_fall(measure, sure, unsure)
 }
