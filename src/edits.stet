@@ -1,11 +1,12 @@
 // The requests that change wells. Each returns only once its change is on disk.
 import server/rules
 import server/saved_state { Tx }
+import ./cache { Recent }
 import ./footprint
 import ./memory { Needs }
 import ./protocol { Upload }
 import ./refusal { Refusal }
-import ./reuse { Recent }
+import ./reuse
 import ./state { database, Converted, State, Well }
 import ./survey { Row, Survey }
 

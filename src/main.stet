@@ -11,7 +11,7 @@ import server/listener
 import server/saved_state
 import ./edits
 import ./memory { Needs }
-import ./reuse { Cache, Recent }
+import ./cache { Cache, Recent }
 import ./state { database }
 import ./talk
 

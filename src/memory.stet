@@ -8,7 +8,7 @@ import tasks
 import server/slots
 import ./footprint
 import ./refusal { Refusal }
-import ./reuse { Recent }
+import ./cache { Recent }
 import ./scan { batch_size }
 import ./state { database, State }
 

@@ -2,12 +2,13 @@
 part proofs/scan
 
 import tasks
+import ./cache { Pair }
 import ./comparison { Comparison, Reused }
 import ./conversion
 import ./counted { Counted }
 import ./geometry
 import ./measure { Measure }
-import ./reuse { Pair }
+import ./reuse
 import ./scoring { scores_at_least, has_stretches, is_least_score }
 import ./state { Well }
 import ./stretch { Stretch }

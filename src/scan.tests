@@ -1,4 +1,4 @@
-import ./reuse { Cache, Recent }
+import ./cache { Cache, Recent }
 import ./samples { Sketch, Slot, convert, survey_at }
 import ./survey { Survey }
 import ./units { meter }
