@@ -28,7 +28,7 @@ pub shared port Recent = Cache {
   keep_conversion,
   floor,
   keep_floor,
-  outdate,
+  charge_for,
   comparison,
   keep_comparison,
   profile,
@@ -43,21 +43,16 @@ pub data Pair { proposal: Text, neighbor: Text, measure: Measure }
 // limit.
 type Measurement = compared(Comparison) | profiled(Frozen<Profile>)
 
-// A floor shares its surveys with the store, so they cost nothing until a well changes. The old
-// survey then gets an empty entry with its weight, which is dropped after the floors that hold it.
-type FloorKey = between(Pair) | outdated(number: Int)
-
 pub type Cache {
   conversions: Lru<Text, Frozen<Conversion>>,
-  floors: Lru<FloorKey, Floor?>,
+  floors: Floors,
   measurements: Lru<(Pair, Int?), Measurement>,
-  outdated_count: Int = 0,
 }
 
 pub fn Cache.new() -> Cache {
   Cache {
     conversions: Lru.new(max_entries, max_bytes),
-    floors: Lru.new(max_entries, max_bytes),
+    floors: Floors { newer: Lru.new(max_entries, max_bytes) },
     measurements: Lru.new(max_entries, max_bytes),
   }
 }
@@ -65,15 +60,17 @@ pub fn Cache.new() -> Cache {
 // The caches may take `total` bytes, but only `free` more than they do now.
 fn Cache.keep_within(edit self, total: Int, free: Int) {
   resize(edit @conversions, total, free)
-  resize(edit @floors, total, free)
+  @floors.resize(allowed(@floors.bytes(), total, free))
   resize(edit @measurements, total, free)
 }
 
-// The weights leave out stations and lists' spare room, so each of the three only gets a fifth.
-fn resize<K: Key + Copy, V>(edit cache: Lru<K, V>, total: Int, free: Int) {
-  weight = cache.max_weight - cache.free_weight
-  allowed = if free < 0 { 0 } else { min(total / 5, weight + free / 5) }
-  cache.set_limits(max_entries, min(allowed, max_bytes))
+fn resize<K: Key + Copy, V>(edit entries: Lru<K, V>, total: Int, free: Int) {
+  entries.set_limits(max_entries, allowed(entries.max_weight - entries.free_weight, total, free))
+}
+
+// The weights leave out stations and lists' spare capacity, so each of the three only gets a fifth.
+fn allowed(bytes: Int, total: Int, free: Int) -> Int {
+  if free < 0 { 0 } else { min(min(total / 5, bytes + free / 5), max_bytes) }
 }
 
 fn put<K: Key + Copy, V>(edit entries: Lru<K, V>, key: K, take entry: V, bytes: Int) {
@@ -90,19 +87,13 @@ fn Cache.keep_conversion(edit self, name: Str, take entry: Frozen<Conversion>) {
   put(edit @conversions, name, entry, weight)
 }
 
-fn Cache.floor(edit self, pair: Pair) -> Floor? { try @floors.get(:between(pair)) }
+fn Cache.floor(self, pair: Pair) -> Floor? { @floors.get(pair) }
 
-fn Cache.keep_floor(edit self, pair: Pair, take entry: Floor) {
-  put(edit @floors, :between(pair), entry, entry_bytes)
-}
+fn Cache.keep_floor(edit self, pair: Pair, take entry: Floor) { @floors.keep(pair, entry) }
 
-// Call this when a survey is no longer saved.
-fn Cache.outdate(edit self, survey: Frozen<Survey>) {
-  @outdated_count += 1
-
-  // An entry that outweighed the whole cache would be ignored, and evict nothing.
-  weight = min(footprint.of_well(survey.value), @floors.max_weight)
-  _ = @floors.put(:outdated(@outdated_count), none, weight)
+// Takes a survey that the store has let go of.
+fn Cache.charge_for(edit self, retired: Frozen<Survey>) {
+  @floors.charge(footprint.of_well(retired.value))
 }
 
 fn Cache.comparison(edit self, pair: Pair) -> Comparison? {
@@ -124,4 +115,51 @@ fn Cache.keep_profile(edit self, pair: Pair, take entry: Frozen<Profile>) {
   weight =
     entry_bytes + entry.comparison.capsule_count() * capsule_bytes + entry.scores.size * score_bytes
   put(edit @measurements, (pair, entry.limit), :profiled(entry), weight)
+}
+
+// ## Floors
+
+// A floor shares its surveys with the store, so they cost nothing until a change retires one. Any
+// floor from before that change may still hold it, so the floors are charged for all that has been
+// retired since the oldest of them was kept.
+type Floors {
+  oldest: (Pair, KeptFloor)? = none,  // An Lru only shows its oldest entry by giving it up.
+  newer: Lru<Pair, KeptFloor>,
+  retired_bytes: Int = 0,
+}
+
+type KeptFloor { floor: Floor, retired_before: Int }
+
+fn Floors.bytes(self) -> Int {
+  (_, oldest) = @oldest else return 0
+  (1 + @newer.size()) * entry_bytes + @retired_bytes - oldest.retired_before
+}
+
+// It only peeks, so that the floors stay in the order in which they were kept.
+fn Floors.get(self, pair: Pair) -> Floor? {
+  if @oldest is some((key, kept)) and key == pair { return kept.floor }
+  @newer.value(try @newer.peek_index(pair)).floor
+}
+
+fn Floors.keep(edit self, pair: Pair, take floor: Floor) {
+  if @oldest is some((key, _)) and key == pair { @oldest = none }
+  put(edit @newer, pair, KeptFloor { floor, retired_before: @retired_bytes }, entry_bytes)
+  @trim()
+}
+
+fn Floors.charge(edit self, bytes: Size) {
+  @retired_bytes += bytes
+  @trim()
+}
+
+fn Floors.resize(edit self, bytes: Int) {
+  @newer.set_limits(max_entries, bytes)
+  @trim()
+}
+
+fn Floors.trim(edit self) {
+  while @oldest is none or @bytes() > @newer.max_weight {
+    @oldest = @newer.pop_oldest()
+    if @oldest is none { return }
+  }
 }

@@ -39,7 +39,7 @@ pub fn extend_well(handle: Str, rows: [Row], is_tied: Bool) {
       convert(Upload { name: earlier.name, kind: earlier.kind, survey: Frozen.of(longer) })
     extension = Extension { earlier, converted }
     was_saved = change((state, _) => extension.apply(edit state, handle))
-    if was_saved { return Recent.outdate(earlier.survey) }
+    if was_saved { return Recent.charge_for(earlier.survey) }
   }
 }
 
@@ -92,13 +92,13 @@ pub fn remove_well(handle: Str) { supersede(handle, state => state.remove(handle
 
 // Makes a change that does away with a well's survey.
 fn supersede(handle: Str, apply: pure fn(edit State) fails Refusal uses nothing) {
-  outdated = change((state, _) => {
+  retired = change((state, _) => {
     earlier = state.well(handle)
     apply(edit state)
     earlier.survey
   })
 
-  Recent.outdate(outdated)
+  Recent.charge_for(retired)
 }
 
 fn convert(upload: Upload) -> Converted {

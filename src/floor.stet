@@ -40,7 +40,9 @@ pub fn Floor.new(proposal: Counted, neighbor: Conversion, earlier: Floor? = none
   Floor { measure, proposal: proposal.survey, neighbor: neighbor.survey, capsule_counts, least }
 }
 
-// If this is about the same surveys, returns a floor that holds these copies of them.
+// If this is about the same surveys, returns a floor that holds these copies of them. Its own may
+// be equal ones that a REPLACE has retired, and the cache stops charging for those once the floor
+// is kept again.
 pub fn Floor.renewed(self, proposal: Counted, neighbor: Frozen<Survey>) -> Floor? {
   claim if result is some(same) {
     scores_at_least(proposal.measure, proposal.survey.value, neighbor.value, same.least)

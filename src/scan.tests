@@ -121,14 +121,14 @@ test "a repeated check that reports nobody converts no neighbor again" {
   }
 }
 
-test "floors are dropped once the outdated surveys that they may hold fill the cache" {
+test "floors are dropped once the retired surveys that they may hold fill the cache" {
   Recent.keep_within(1_000_000, 1_000_000)
   (proposal, neighbor) = (well("plan", long_slant(0)), well("w", long_slant(100)))
   criteria = Criteria { conflict_below: meter, report_below: meter }
   expect scan(proposal, [neighbor], criteria) == ([], :clear)
 
   (changes, is_kept) = each((7, true), (8, false))
-  for _ in 0..changes { Recent.outdate(neighbor.survey) }
+  for _ in 0..changes { Recent.charge_for(neighbor.survey) }
   pair = Pair { proposal: "plan", neighbor: "w", measure: :clearance }
   expect (Recent.floor(pair) is not none) == is_kept
 }
