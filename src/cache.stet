@@ -15,9 +15,6 @@ import ./survey { Survey }
 
 const max_entries = 100_000
 
-// The most that one cache's entries may weigh, however much memory there is.
-const max_bytes = 320_000_000
-
 // Roughly what each takes. A path counts again for each entry that shares it.
 const entry_bytes = 512
 const capsule_bytes = 80
@@ -49,7 +46,7 @@ pub type Cache {
   measurements: Lru<(Pair, Int?), Measurement>,
 }
 
-pub fn Cache.new() -> Cache {
+pub fn Cache.new(max_bytes: Size) -> Cache {
   Cache {
     conversions: Lru.new(max_entries, max_bytes),
     floors: Floors { newer: Lru.new(max_entries, max_bytes) },
@@ -57,20 +54,19 @@ pub fn Cache.new() -> Cache {
   }
 }
 
-// The caches may take `total` bytes, but only `free` more than they do now.
-fn Cache.keep_within(edit self, total: Int, free: Int) {
-  resize(edit @conversions, total, free)
-  @floors.resize(allowed(@floors.bytes(), total, free))
-  resize(edit @measurements, total, free)
+// One cache may take `total` bytes, but only `growth` more than it does now.
+pub data Allowance { total: Size, growth: Size }
+
+fn Allowance.given(self, bytes_now: Int) -> Int { min(@total, bytes_now + @growth) }
+
+fn Cache.keep_within(edit self, allowance: Allowance) {
+  resize(edit @conversions, allowance)
+  resize(edit @measurements, allowance)
+  @floors.resize(allowance.given(@floors.bytes()))
 }
 
-fn resize<K: Key + Copy, V>(edit entries: Lru<K, V>, total: Int, free: Int) {
-  entries.set_limits(max_entries, allowed(entries.max_weight - entries.free_weight, total, free))
-}
-
-// The weights leave out stations and lists' spare capacity, so each of the three only gets a fifth.
-fn allowed(bytes: Int, total: Int, free: Int) -> Int {
-  if free < 0 { 0 } else { min(min(total / 5, bytes + free / 5), max_bytes) }
+fn resize<K: Key + Copy, V>(edit entries: Lru<K, V>, allowance: Allowance) {
+  entries.set_limits(max_entries, allowance.given(entries.max_weight - entries.free_weight))
 }
 
 fn put<K: Key + Copy, V>(edit entries: Lru<K, V>, key: K, take entry: V, bytes: Int) {

@@ -1,9 +1,10 @@
 // The requests that change wells. Each returns only once its change is on disk.
 import server/rules
 import server/saved_state { Tx }
+import ./budget { Needs }
 import ./cache { Recent }
 import ./footprint
-import ./memory { Needs }
+import ./memory
 import ./protocol { Upload }
 import ./refusal { Refusal }
 import ./reuse

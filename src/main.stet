@@ -9,9 +9,10 @@ import tasks
 import server/config
 import server/listener
 import server/saved_state
-import ./edits
-import ./memory { Needs }
+import ./budget { Needs }
 import ./cache { Cache, Recent }
+import ./edits
+import ./memory
 import ./state { database }
 import ./talk
 
@@ -52,7 +53,7 @@ fn main() {
   system.private_file_modes()  // so that this machine's other users can't read what it saves
   options = cli.read<Options>("clearance")
   folder: Path = options.data?.path() else "data"
-  with saved_state.Store = database.open_in(folder), Recent = Cache() {
+  with saved_state.Store = database.open_in(folder), Recent = Cache(budget.max_cache_bytes) {
     check_memory()
     database.upkeep().run(() => serve(options.listen))
   }

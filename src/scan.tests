@@ -1,9 +1,10 @@
-import ./cache { Cache, Recent }
+import ./budget
+import ./cache { Allowance, Cache, Recent }
 import ./samples { Sketch, Slot, convert, survey_at }
 import ./survey { Survey }
 import ./units { meter }
 
-with Recent = Cache()
+with Recent = Cache(budget.max_cache_bytes)
 
 fn well(name: Str, survey: Survey) -> Well {
   Well { name, kind: :drilled, survey: Frozen.of(survey), envelope: convert(survey).envelope }
@@ -111,7 +112,8 @@ fn long_slant(north: Int) -> Survey {
 }
 
 test "a repeated check that reports nobody converts no neighbor again" {
-  Recent.keep_within(1_000_000, 1_000_000)  // A cache then holds two of these paths.
+  // A cache then holds two of these paths.
+  Recent.keep_within(Allowance { total: 200_000, growth: 200_000 })
   proposal = well("plan", long_slant(0))
   neighbors = List.filled_by(20, i => well("w{i}", long_slant(100 + i)))
   for _ in 0..2 {
@@ -122,7 +124,7 @@ test "a repeated check that reports nobody converts no neighbor again" {
 }
 
 test "floors are dropped once the retired surveys that they may hold fill the cache" {
-  Recent.keep_within(1_000_000, 1_000_000)
+  Recent.keep_within(Allowance { total: 200_000, growth: 200_000 })
   (proposal, neighbor) = (well("plan", long_slant(0)), well("w", long_slant(100)))
   criteria = Criteria { conflict_below: meter, report_below: meter }
   expect scan(proposal, [neighbor], criteria) == ([], :clear)
@@ -166,7 +168,7 @@ test "however long the wells are, a repeat does no work on a neighbor that it ru
   slants: [Slant; 13],
   row_count: RowCount,
 ) {
-  Recent.keep_within(50_000, 50_000)
+  Recent.keep_within(Allowance { total: 10_000, growth: 10_000 })
   wells = List.filled_by(slants.size, i => {
     rows = List.filled_by(row_count, row => (row + 1, 60, Int(slants[i].heading)))
     well("w{i}", survey_at(40 * slants[i].north, 40 * slants[i].east, rows))

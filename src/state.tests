@@ -1,4 +1,4 @@
-import ./memory { Needs, for_listing }
+import ./budget { Needs, for_listing }
 import ./samples { Sketch, convert }
 import ./scan { batch_size }
 
@@ -28,7 +28,7 @@ test "the needs are those of the wells that are saved now" (changes: Changes) {
       well = Converted(handle, kind, Frozen.of(survey), convert(survey))
       if is_saved { state.replace(handle, well) } else { state.add(handle, well) }
     } else if is_saved {
-      // However short of memory the server is, a client can make room.
+      // However short of memory the server is, a client can free some.
       before = Needs(state)
       state.remove(handle)
       expect before.may_become(Needs(state), limit: 0)

@@ -3,6 +3,7 @@ import error
 import net
 import server/listener { Connection, EndReason }
 import server/saved_state
+import ./budget
 import ./edits
 import ./memory
 import ./protocol { Request }
@@ -97,15 +98,15 @@ fn respond(edit connection: Connection, request: Request) {
       edits.remove_well(handle)
       connection.send("OK\n")
     }
-    :list => memory.with_share(memory.for_listing, () => {
+    :list => memory.with_share(budget.for_listing, () => {
       connection.send(replies.listing(database.state().all_wells()))
     })
     :path(handle) => memory.with_share(
-      state => memory.for_path(state, handle),
+      state => budget.for_path(state, handle),
       () => send_path(edit connection, handle),
     )
     :check(handle, criteria) => memory.with_share(
-      state => memory.for_check(state, handle),
+      state => budget.for_check(state, handle),
       () => send_check(edit connection, handle, criteria),
     )
   }
