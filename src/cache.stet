@@ -8,17 +8,12 @@ import server/config
 import ./comparison { Comparison }
 import ./conversion { Conversion }
 import ./floor { Floor }
-import ./footprint
+import ./footprint { entry_bytes }
 import ./measure { Measure }
 import ./profile { Profile }
 import ./survey { Survey }
 
 const max_entries = 100_000
-
-// Roughly what each takes. A path counts again for each entry that shares it.
-const entry_bytes = 512
-const capsule_bytes = 80
-const score_bytes = 8
 
 pub shared port Recent = Cache {
   conversion,
@@ -79,8 +74,8 @@ fn put<K: Key + Copy, V>(edit entries: Lru<K, V>, key: K, take entry: V, bytes: 
 fn Cache.conversion(edit self, name: Str) -> Frozen<Conversion>? { @conversions.get(name) }
 
 fn Cache.keep_conversion(edit self, name: Str, take entry: Frozen<Conversion>) {
-  weight = entry_bytes + entry.path.capsules.size * capsule_bytes
-  put(edit @conversions, name, entry, weight)
+  bytes = footprint.of_entry(entry.path.capsules.size)
+  put(edit @conversions, name, entry, bytes)
 }
 
 fn Cache.floor(self, pair: Pair) -> Floor? { @floors.get(pair) }
@@ -98,8 +93,8 @@ fn Cache.comparison(edit self, pair: Pair) -> Comparison? {
 }
 
 fn Cache.keep_comparison(edit self, pair: Pair, take entry: Comparison) {
-  weight = entry_bytes + entry.capsule_count() * capsule_bytes
-  put(edit @measurements, (pair, none), :compared(entry), weight)
+  bytes = footprint.of_entry(entry.capsule_count())
+  put(edit @measurements, (pair, none), :compared(entry), bytes)
 }
 
 fn Cache.profile(edit self, pair: Pair, limit: Int) -> Frozen<Profile>? {
@@ -108,9 +103,8 @@ fn Cache.profile(edit self, pair: Pair, limit: Int) -> Frozen<Profile>? {
 }
 
 fn Cache.keep_profile(edit self, pair: Pair, take entry: Frozen<Profile>) {
-  weight =
-    entry_bytes + entry.comparison.capsule_count() * capsule_bytes + entry.scores.size * score_bytes
-  put(edit @measurements, (pair, entry.limit), :profiled(entry), weight)
+  bytes = footprint.of_entry(entry.comparison.capsule_count(), entry.scores.size)
+  put(edit @measurements, (pair, entry.limit), :profiled(entry), bytes)
 }
 
 // ## Floors

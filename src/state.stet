@@ -36,17 +36,19 @@ pub fn Converted.new(name: Str, kind: Kind, survey: Frozen<Survey>, path: WellPa
   Converted { well: Well { name, kind, survey, envelope: path.envelope } }
 }
 
-// The last two begin with the well's kind.
+// An index keeps a total for each key, so to get one total, every well has the same key.
+const every_well = ""
+
 data WellIndexes {
   name: store.Index<Text>,
   bytes: store.Index<Text>,
-  path_bytes: store.Index<(Text, Int)>,
+  path_bytes: store.Index<(Text, Int)>,  // by kind first, since only drilled wells are neighbors
 }
 
 WellIndexes is store.Indexes<Text, Well> {
   fn add_keys(edit self, _handle: Text, well: Well) {
     @name.add_unique(well.name)
-    @bytes.add_amount(well.kind.name, footprint.of_well(well.survey.value))
+    @bytes.add_amount(every_well, footprint.of_well(well.survey.value))
     @path_bytes.add((well.kind.name, footprint.of_path(well.survey.value)))
   }
 }
@@ -118,9 +120,7 @@ pub spec fn State.is_safe_to_drill(self, handle: Str, measure: Measure, least: I
 
 pub fn State.well_count(self) -> Size { @wells.size() }
 
-pub fn State.footprint(self) -> Int {
-  Kind.all.sum(kind => @wells.sum_by(it => it.bytes, kind.name))
-}
+pub fn State.footprint(self) -> Int { @wells.sum_by(it => it.bytes, every_well) }
 
 // The footprints of up to `count` paths.
 pub fn State.largest_paths(self, kind: Kind, count: Size) -> List<Int> {
