@@ -34,13 +34,11 @@ pub Survey is StandIn {
     SavedSurvey { wellhead: @wellhead, uncertainty: @uncertainty, rows: @rows }
   }
 
+  // Unlike `Survey.new`, it doesn't look for a reversal. The type's claims don't need that, the
+  // rows passed it before they were saved, and it would take trigonometry on every row at startup.
   fn from_stand_in(take saved: SavedSurvey) -> Survey? {
     var rows = take saved.rows
-    for i in 1..rows.size {
-      if rows[i].depth <= rows[i - 1].depth { return none }
-    }
-
-    if rows.size > max_rows or (try rows.last()).depth == 0 { return none }
+    check_depths(rows) catch _ { return none }
     rows.shrink_to_fit()
     Survey { wellhead: saved.wellhead, uncertainty: saved.uncertainty, rows }
   }
@@ -71,14 +69,18 @@ pub fn Survey.new(wellhead: Wellhead, uncertainty: Uncertainty, rows: [Row]) -> 
 
   claim if is_in_order and has_depth and find_reversal(rows) is none { succeeds }
 
+  check_depths(rows)
+  if find_reversal(rows) is some(i) { fail Flaw.reversal(i + 1) }
+  Survey { wellhead, uncertainty, rows }
+}
+
+inline fn check_depths(rows: [Row]) fails Flaw {
   for i in 1..rows.size {
     if rows[i].depth <= rows[i - 1].depth { fail Flaw.depth_order(i + 1) }
   }
 
   if rows.size > max_rows { fail Flaw.too_many_rows }
   if rows.is_empty() or rows[rows.size - 1].depth == 0 { fail Flaw.no_depth }
-  if find_reversal(rows) is some(i) { fail Flaw.reversal(i + 1) }
-  Survey { wellhead, uncertainty, rows }
 }
 
 // Passes over the rows that this survey already has, and adds the rest. A flaw's row is counted
