@@ -9,7 +9,8 @@ import ./protocol { Upload }
 import ./refusal { Refusal }
 import ./reuse
 import ./state { database, Converted, State, Well }
-import ./survey { Row, Survey }
+import ./survey { Row }
+import ./tie_in
 
 // Returns the new well's handle.
 pub fn add_well(upload: Upload) -> Text {
@@ -28,7 +29,7 @@ pub fn extend_well(handle: Str, rows: [Row], is_tied: Bool) {
   // of them changes this well meanwhile, it starts again from their version.
   loop {
     earlier = database.state().well(handle)
-    longer = extended(earlier.survey.value, rows, is_tied)
+    longer = tie_in.join(earlier.survey.value, rows, is_tied)
     if longer.rows.size == earlier.survey.rows.size {
       // There's nothing to save, but a change that failed may still be in the log, and would take
       // these rows away at a restart. The store refuses even an empty change until that's settled.
@@ -42,27 +43,6 @@ pub fn extend_well(handle: Str, rows: [Row], is_tied: Bool) {
     was_saved = change((state, _) => extension.apply(edit state, handle))
     if was_saved { return Recent.charge_for(earlier.survey) }
   }
-}
-
-fn extended(saved: Survey, sent: [Row], is_tied: Bool) -> Survey fails Refusal {
-  claim if succeeds { saved.extended(sent) returns plain and result == plain }
-
-  // A tied extension only adds rows that were sent directly after the one that the well ended with.
-  claim if succeeds and is_tied and result.rows.size > saved.rows.size {
-    result.is_tied_to(saved, sent)
-  }
-
-  // Nothing else is refused for its tie-in, and a plain extension's refusals come first.
-  claim (fails :no_tie_in)
-    == (is_tied
-      and saved.extended(sent) returns _
-      and (any row in sent { not saved.rows.has(row) })
-      and not sent.has(saved.rows[saved.rows.size - 1]))
-
-  longer = saved.extended(sent) catch flaw { fail Refusal.flawed(flaw) }
-  has_new_rows = longer.rows.size > saved.rows.size
-  if is_tied and has_new_rows and not sent.has(saved.last_row()) { fail Refusal.no_tie_in }
-  longer
 }
 
 // A well, and the longer one that may take its place.

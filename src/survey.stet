@@ -97,11 +97,6 @@ pub fn Survey.extended(self, sent: [Row]) -> Survey fails Flaw {
     result.continues(self) and every row in sent { result.rows.has(row) }
   }
 
-  // If the last saved row was sent, the new ones came directly after it.
-  claim if succeeds and result.rows.size > @rows.size and sent.has(@last_row()) {
-    result.is_tied_to(self, sent)
-  }
-
   // Misplaced rows are refused with the first of them, and no others are.
   claim every i in 0..sent.size {
     if @is_first_misplaced(sent, i) { fails :depth_order(row) and row == i + 1 }
@@ -121,7 +116,6 @@ pub fn Survey.extended(self, sent: [Row]) -> Survey fails Flaw {
   if repeated == sent.size { return self }
   proof rest_is_new(self, sent, repeated)
   proof same_row_offends(self, sent, repeated)
-  proof tie_in_comes_last(self, sent, repeated)
 
   // A saved row among the rest was sent out of order, so it's refused like any other.
   Survey(@wellhead, @uncertainty, @rows + sent[repeated..]) catch flaw {
@@ -181,14 +175,6 @@ pub fn Survey.continues(self, upper: Survey) -> Bool {
 
 pub fn Survey.last_row(self) -> Row { @rows[@rows.size - 1] }
 pub fn Survey.total_depth(self) -> Depth { @last_row().depth }
-
-// Whether `sent` ends with the last row of `upper`, and then just the rows that this adds to it.
-pub spec fn Survey.is_tied_to(self, upper: Survey, sent: [Row]) -> Bool {
-  tie_in = sent.size - 1 - (@rows.size - upper.rows.size)
-  0 <= tie_in < sent.size
-    and sent[tie_in] == upper.rows[upper.rows.size - 1]
-    and sent[tie_in + 1..] == @rows[upper.rows.size..]
-}
 
 spec fn is_first_out_of_order(rows: [Row], at: Int) -> Bool {
   1 <= at < rows.size

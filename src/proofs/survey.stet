@@ -32,16 +32,3 @@ proof fn same_row_offends(survey: Survey, sent: [Row], repeated: Int) {
     }
   }
 }
-
-// If the rows after the repeats are new, the last saved row can only be the last of the repeats.
-proof fn tie_in_comes_last(survey: Survey, sent: [Row], repeated: Int) {
-  require is_longest_repeat(survey.rows, sent, repeated)
-
-  claim if depths_increase(survey.rows + sent[repeated..]) and sent.has(survey.last_row()) {
-    repeated > 0 and sent[repeated - 1] == survey.last_row()
-  }
-
-  if depths_increase(survey.rows + sent[repeated..]) {
-    prove every row in sent[repeated..] { not survey.rows.has(row) }
-  }
-}
