@@ -23,34 +23,33 @@ pub fn add_well(upload: Upload) -> Text {
 }
 
 pub fn extend_well(handle: Str, rows: [Row], is_tied: Bool) {
+  // The store confirms it even if no row is new, since a change that failed may still be in the
+  // log, and would take these rows away at a restart. It then refuses even an empty change.
   claim if succeeds { saved_state.Database<State>.change returned _ }
 
   // The survey is converted outside the change, so that other writers don't wait for that. If one
   // of them changes this well meanwhile, it starts again from their version.
   loop {
-    earlier = database.state().well(handle)
-    longer = tie_in.join(earlier.survey.value, rows, is_tied)
-    if longer.rows.size == earlier.survey.rows.size {
-      // There's nothing to save, but a change that failed may still be in the log, and would take
-      // these rows away at a restart. The store refuses even an empty change until that's settled.
-      if change((state, _) => state.well(handle).survey.continues(longer)) { return }
-      continue
-    }
-
-    converted =
-      convert(Upload { name: earlier.name, kind: earlier.kind, survey: Frozen.of(longer) })
-    extension = Extension { earlier, converted }
-    was_saved = change((state, _) => extension.apply(edit state, handle))
-    if was_saved { return Recent.charge_for(earlier.survey) }
+    extension = Extension(database.state().well(handle), rows, is_tied)
+    outcome = change_well(handle, state => extension.apply(edit state, handle))
+    if outcome is not :lost_race { return }
   }
 }
 
-// A well, and the longer one that may take its place.
-type Extension { earlier: Well, converted: Converted }
-  claim @earlier.survey.rows.is_prefix_of(@converted.well.survey.rows)
+// A well, and the longer one that may take its place, if any row is new.
+type Extension { earlier: Well, longer: Converted? }
+  claim if @longer is some(converted) {
+    @earlier.survey.rows.is_prefix_of(converted.well.survey.rows)
+  }
 
-// Returns false if the well has changed since it was read.
-fn Extension.apply(self, edit state: State, handle: Str) -> Bool fails Refusal {
+fn Extension.new(earlier: Well, rows: [Row], is_tied: Bool) -> Extension {
+  joined = tie_in.join(earlier.survey.value, rows, is_tied)
+  if joined.rows.size == earlier.survey.rows.size { return Extension { earlier, longer: none } }
+  longer = convert(Upload { name: earlier.name, kind: earlier.kind, survey: Frozen.of(joined) })
+  Extension { earlier, longer }
+}
+
+fn Extension.apply(self, edit state: State, handle: Str) -> Outcome fails Refusal {
   // No saved row is changed or removed, whatever other writers have done meanwhile.
   claim if (old state).well(handle) returns was {
     state.well(handle) returns now and was.survey.rows.is_prefix_of(now.survey.rows)
@@ -59,27 +58,47 @@ fn Extension.apply(self, edit state: State, handle: Str) -> Bool fails Refusal {
   // It's only saved onto the well that it was worked out from, so its tie-in is still the end.
   claim identical(state, old state) or ((old state).well(handle) returns was and was == @earlier)
 
-  if state.well(handle) != @earlier { return false }
-  state.replace(handle, @converted)
-  true
+  current = state.well(handle)
+  match @longer {
+    none if current.survey.continues(@earlier.survey.value) => :unchanged
+    some(converted) if current == @earlier => {
+      state.replace(handle, converted)
+      :changed
+    }
+    else => :lost_race
+  }
 }
 
 pub fn replace_well(handle: Str, upload: Upload) {
   converted = convert(upload)
-  supersede(handle, state => state.replace(handle, converted))
+  _ = change_well(handle, state => {
+    state.replace(handle, converted)
+    :changed
+  })
 }
 
-pub fn remove_well(handle: Str) { supersede(handle, state => state.remove(handle)) }
+pub fn remove_well(handle: Str) {
+  _ = change_well(handle, state => {
+    state.remove(handle)
+    :changed
+  })
+}
 
-// Makes a change that does away with a well's survey.
-fn supersede(handle: Str, apply: pure fn(edit State) fails Refusal uses nothing) {
-  retired = change((state, _) => {
-    earlier = state.well(handle)
-    apply(edit state)
-    earlier.survey
+type Outcome = changed | unchanged | lost_race
+
+// Every change to a saved well goes through here. It retires the well's survey, which the cache may
+// go on holding, and so is charged for. No answer depends on that.
+fn change_well(
+  handle: Str,
+  apply: pure fn(edit State) -> Outcome fails Refusal uses nothing,
+) -> Outcome {
+  (earlier, outcome) = change((state, _) => {
+    saved = state.well(handle).survey
+    (saved, apply(edit state))
   })
 
-  Recent.charge_for(retired)
+  if outcome is :changed { Recent.charge_for(earlier) }
+  outcome
 }
 
 fn convert(upload: Upload) -> Converted {
@@ -101,8 +120,8 @@ fn change<T: Copy + Owned>(
     claim if succeeds and Needs(old state).are_met_by(limit) { Needs(state).are_met_by(limit) }
 
     needs = Needs(state)
-    outcome = apply(edit state, edit tx)
+    value = apply(edit state, edit tx)
     if not needs.may_become(Needs(state), limit) { fail Refusal.memory_full }
-    outcome
+    value
   })
 }
