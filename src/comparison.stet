@@ -1,6 +1,7 @@
 // A closest approach together with the paths that it's about, so that a recheck can build on it.
 import ./measure { Measure }
-import ./search { Approach, Settled, is_closest }
+import ./search { Approach, is_closest }
+import ./settled { Settled }
 import ./well_path { WellPath }
 
 // How much of an earlier comparison still held.

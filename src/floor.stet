@@ -4,19 +4,20 @@ import ./conversion { Conversion, capsules_of }
 import ./counted { Counted, counted_capsules }
 import ./measure { Measure }
 import ./scoring { scores_at_least }
-import ./search { Settled }
+import ./search
+import ./settled { Settled }
 import ./survey { Survey }
 
 pub type Floor {
   measure: Measure,
   proposal: Frozen<Survey>,
   neighbor: Frozen<Survey>,
-  capsule_counts: Settled,
+  settled: Settled,
   pub readonly least: Int,
 }
   claim scores_at_least(@measure, @proposal.value, @neighbor.value, @least)
-  claim @capsule_counts.ours == counted_capsules(@measure, @proposal.value).size
-  claim @capsule_counts.theirs == capsules_of(@neighbor.value).size
+  claim @settled.ours == counted_capsules(@measure, @proposal.value).size
+  claim @settled.theirs == capsules_of(@neighbor.value).size
 
 // If the surveys only add rows to those of `earlier`, it looks only at the new sections.
 pub fn Floor.new(proposal: Counted, neighbor: Conversion, earlier: Floor? = none) -> Floor {
@@ -31,13 +32,13 @@ pub fn Floor.new(proposal: Counted, neighbor: Conversion, earlier: Floor? = none
       and neighbor.survey.continues(source.neighbor.value) {
     proof counted.upper_capsules_are_kept(measure, source.proposal.value, proposal.survey.value)
     proof conversion.upper_capsules_are_kept(source.neighbor.value, neighbor.survey.value)
-    search.floor_below(measure, ours.value, theirs.value, source.capsule_counts, source.least)
+    search.floor_below(measure, ours.value, theirs.value, source.settled, source.least)
   } else {
     search.section_floor(measure, ours.value, theirs.value)
   }
 
-  capsule_counts = Settled { ours: ours.capsules.size, theirs: theirs.capsules.size }
-  Floor { measure, proposal: proposal.survey, neighbor: neighbor.survey, capsule_counts, least }
+  settled = Settled { ours: ours.capsules.size, theirs: theirs.capsules.size }
+  Floor { measure, proposal: proposal.survey, neighbor: neighbor.survey, settled, least }
 }
 
 // If this is about the same surveys, returns a floor that holds these copies of them. Its own may

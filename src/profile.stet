@@ -4,6 +4,7 @@ part proofs/profile
 
 import ./comparison { Comparison }
 import ./measure { Measure }
+import ./settled { Settled, nothing_settled }
 import ./well_path { Capsule, Envelope, WellPath, section_size }
 
 pub type Profile {
@@ -30,28 +31,28 @@ pub fn Profile.new(
   if earlier is some(source) and source.limit == limit and source.comparison.measure == measure {
     (ours, theirs) = (source.comparison.proposal.capsules, source.comparison.neighbor.capsules)
     if neighbor.capsules.first_items(theirs.size) == theirs {
-      settled = source.scores[..ours.common_prefix(proposal.capsules).size]
+      settled = Settled { ours: ours.common_prefix(proposal.capsules).size, theirs: theirs.size }
       return complete(
         Comparison(measure, proposal, neighbor, source.comparison),
         limit,
         settled,
-        theirs.size,
+        source.scores[..settled.ours],
       )
     }
   }
 
-  complete(Comparison(measure, proposal, neighbor), limit, [], 0)
+  complete(Comparison(measure, proposal, neighbor), limit, nothing_settled, [])
 }
 
-// `settled` is the profile of the proposal's top with the neighbor's first `known` capsules.
-fn complete(take comparison: Comparison, limit: Int, settled: [Int], known: Size) -> Profile {
-  proved require settled.size <= comparison.proposal.capsules.size,
-    known <= comparison.neighbor.capsules.size
+// `so_far` is the profile of the settled parts.
+fn complete(take comparison: Comparison, limit: Int, settled: Settled, so_far: [Int]) -> Profile {
+  proved require settled.ours <= comparison.proposal.capsules.size,
+    settled.theirs <= comparison.neighbor.capsules.size
   proved require is_profile(
-    settled,
+    so_far,
     comparison.measure,
-    comparison.proposal.capsules[..settled.size],
-    comparison.neighbor.capsules[..known],
+    comparison.proposal.capsules[..settled.ours],
+    comparison.neighbor.capsules[..settled.theirs],
     limit,
   )
 
@@ -59,7 +60,7 @@ fn complete(take comparison: Comparison, limit: Int, settled: [Int], known: Size
   scores = if comparison.closest.score >= limit {
     List.filled(proposal.capsules.size, limit)
   } else {
-    least_scores(measure, proposal.value, neighbor.value, limit, settled, known)
+    least_scores(measure, proposal.value, neighbor.value, limit, settled, so_far)
   }
 
   Profile { comparison, limit, scores }
@@ -73,15 +74,15 @@ fn least_scores(
   proposal: WellPath,
   neighbor: WellPath,
   limit: Int,
-  settled: [Int],
-  known: Size,
+  settled: Settled,
+  so_far: [Int],
 ) -> List<Int> {
-  proved require settled.size <= proposal.capsules.size, known <= neighbor.capsules.size
+  proved require settled.ours <= proposal.capsules.size, settled.theirs <= neighbor.capsules.size
   proved require is_profile(
-    settled,
+    so_far,
     measure,
-    proposal.capsules[..settled.size],
-    neighbor.capsules[..known],
+    proposal.capsules[..settled.ours],
+    neighbor.capsules[..settled.theirs],
     limit,
   )
 
@@ -95,11 +96,11 @@ fn least_scores(
       is_least(score, measure, proposal.capsules[done], neighbor.capsules, limit)
     }
 
-    is_settled = proposal.section_end(section) <= settled.size
-    first = if is_settled { known / section_size } else { 0 }
+    is_settled = settled.covers(proposal, section)
+    first = settled.first_new_section(proposal, section, neighbor)
     nearby = sections_near(measure, envelope, neighbor, first, limit)
     for i in section * section_size..proposal.section_end(section) {
-      low.score = if is_settled { settled[i] } else { limit }
+      low.score = if is_settled { so_far[i] } else { limit }
       spec start = low.score
       if not nearby.is_empty() {
         low = lowest(measure, proposal.capsules[i], neighbor, nearby, low)
@@ -110,7 +111,8 @@ fn least_scores(
         proposal.capsules[i],
         envelope,
         neighbor,
-        if is_settled { known } else { 0 },
+        if is_settled { settled.theirs } else { 0 },
+        first,
         nearby,
         limit,
         start,

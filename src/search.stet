@@ -2,6 +2,7 @@
 part proofs/search
 
 import ./measure { Measure }
+import ./settled { Settled, nothing_settled }
 import ./uncertainty { Uncertainty }
 import ./well_path { Capsule, Chord, Envelope, WellPath, section_size }
 
@@ -25,7 +26,7 @@ pub spec fn keeps_away(
 pub fn section_floor(measure: Measure, proposal: WellPath, neighbor: WellPath) -> Int {
   claim keeps_away(measure, proposal, neighbor, result)
 
-  floor_below(measure, proposal, neighbor, Settled { ours: 0, theirs: 0 }, Int.max_value())
+  floor_below(measure, proposal, neighbor, nothing_settled, Int.max_value())
 }
 
 // Lowers a floor of the settled parts, so that it holds for the whole paths.
@@ -49,12 +50,12 @@ pub fn floor_below(
   for ours, a in proposal.sections {
     invariant least <= so_far
     invariant every done in 0..ours {
-      every theirs in settled.first_new_section(done)..neighbor.sections.size {
+      every theirs in settled.first_new_section(proposal, done, neighbor)..neighbor.sections.size {
         measure.envelope_floor(proposal.sections[done], neighbor.sections[theirs]) >= least
       }
     }
 
-    for theirs in settled.first_new_section(ours)..neighbor.sections.size {
+    for theirs in settled.first_new_section(proposal, ours, neighbor)..neighbor.sections.size {
       least = min(least, measure.envelope_floor(a, neighbor.sections[theirs]))
     }
   }
@@ -182,16 +183,7 @@ pub fn find_closest(measure: Measure, proposal: WellPath, neighbor: WellPath) ->
     theirs,
     approach(measure, proposal, neighbor, 0, 0),
   )
-  search_below(measure, proposal, neighbor, Settled { ours: 0, theirs: 0 }, guess)
-}
-
-// The number of capsules at the top of each path that have already been compared with each other.
-pub data Settled { ours: Size, theirs: Size }
-
-// The neighbor's first section that may not have been wholly compared with this one of the
-// proposal.
-fn Settled.first_new_section(self, ours: Size) -> Size {
-  if ours < @ours / section_size { @theirs / section_size } else { 0 }
+  search_below(measure, proposal, neighbor, nothing_settled, guess)
 }
 
 // Finds the closest approach, given one that nothing in the settled parts beats.
@@ -213,7 +205,7 @@ pub fn search_below(
   for ours in 0..proposal.sections.size {
     invariant best.may_replace(so_far, measure, proposal, neighbor)
 
-    for theirs in 0..neighbor.sections.size {
+    for theirs in settled.first_new_section(proposal, ours, neighbor)..neighbor.sections.size {
       invariant every i in 0..(ours + 1) * section_size {
         every j in 0..neighbor.capsules.size {
           if i < ours * section_size or j < theirs * section_size {
@@ -222,11 +214,7 @@ pub fn search_below(
         }
       }
 
-      is_settled = proposal.section_end(ours) <= settled.ours
-        and neighbor.section_end(theirs) <= settled.theirs
-      if not is_settled {
-        best = search_sections(measure, proposal, neighbor, ours, theirs, best)
-      }
+      best = search_sections(measure, proposal, neighbor, ours, theirs, best)
     }
   }
 

@@ -50,20 +50,22 @@ proof fn nothing_is_lower(
   ours: Capsule,
   envelope: Envelope,
   neighbor: WellPath,
-  known: Size,
+  settled_count: Size,
+  first_new: Size,
   nearby: [Size],
   limit: Int,
   start: Int,
   low: Low,
 ) {
-  require envelope.encloses(ours), known <= neighbor.capsules.size
-  require is_least(start, measure, ours, neighbor.capsules[..known], limit)
+  require envelope.encloses(ours), settled_count <= neighbor.capsules.size
+  require min(first_new * section_size, neighbor.capsules.size) <= settled_count
+  require is_least(start, measure, ours, neighbor.capsules[..settled_count], limit)
   require low.may_replace(start, measure, ours, neighbor)
   require every section in nearby {
     holds_in_section(low.score, measure, ours, neighbor, section)
   }
 
-  require every section in known / section_size..neighbor.sections.size {
+  require every section in first_new..neighbor.sections.size {
     nearby.has(section) or measure.envelope_floor(envelope, neighbor.sections[section]) >= limit
   }
 
