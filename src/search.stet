@@ -3,8 +3,7 @@ part proofs/search
 
 import ./measure { Measure }
 import ./settled { Settled, nothing_settled }
-import ./uncertainty { Uncertainty }
-import ./well_path { Capsule, Chord, Envelope, WellPath, section_size }
+import ./well_path { WellPath, section_size }
 
 // Whether every part of one path has at least this score with every part of the other.
 pub spec fn keeps_away(

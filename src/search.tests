@@ -1,5 +1,6 @@
 import ./samples { Sketch, convert, survey_at }
 import ./survey { Survey }
+import ./uncertainty { Uncertainty }
 import ./units { meter }
 import ./well_path { chord_error }
 
