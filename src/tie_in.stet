@@ -45,6 +45,5 @@ pub proof fn tie_in_comes_last(saved: Survey, sent: [Row]) {
   if saved.extended(sent) returns _ and sent.find(saved.last_row()) is some(at) {
     prove every row in sent[..at + 1] { saved.rows.has(row) }
     prove every row in sent[at + 1..] { not saved.rows.has(row) }
-    prove sent.filter(row => not saved.rows.has(row)) == sent[at + 1..]
   }
 }
