@@ -31,8 +31,7 @@ pub shared port Recent = Cache {
 // The names of a proposal and a neighbor, and what's measured between them.
 pub data Pair { proposal: Text, neighbor: Text, measure: Measure }
 
-// Both kinds share one cache, so that either can have all of it. A profile's key has its
-// limit.
+// Both kinds share one cache, so that either can have all of it. A profile's key has its limit.
 type Measurement = compared(Comparison) | profiled(Frozen<Profile>)
 
 pub type Cache {

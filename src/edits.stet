@@ -23,8 +23,8 @@ pub fn add_well(upload: Upload) -> Text {
 }
 
 pub fn extend_well(handle: Str, rows: [Row], is_tied: Bool) {
-  // The store confirms it even if no row is new, since a change that failed may still be in the
-  // log, and would take these rows away at a restart. It then refuses even an empty change.
+  // Even with no new row, it makes a change. One that failed may still be in the log, and would
+  // take these rows away at a restart. The store refuses every change until that's settled.
   claim if succeeds { saved_state.Database<State>.change returned _ }
 
   // The survey is converted outside the change, so that other writers don't wait for that. If one
